@@ -1,0 +1,25 @@
+# Notes
+
+## Open questions about the spec
+- **What does an overflow resize to?** The spec doesn't say. Here it's the highest sample of the run, rounded up to the step and kept within the limits. The threshold doesn't apply to it.
+- **Does an overflow start a new interval?** Here it doesn't. The interval ends on time, and all of its samples count, including those from before the overflow.
+- **Is the threshold tested before or after the limits are applied?** Here it's after, so an interval never makes a change that's within the threshold. A tunnel that's just under its maximum gets there by an overflow.
+- **What if an interval has no samples?** Here the reservation stays, since a silent router doesn't mean an idle tunnel.
+- **What if new settings don't allow the current reservation?** Moving it would be a resize for a reason that the spec rules out, so the settings are refused. To bring a maximum below the reservation, an operator has to wait for the reservation to fall.
+
+## Rules that must always hold
+1. A tunnel's reservation lies between its minimum and its maximum, and is a multiple of its step.
+2. A tunnel is resized only when an interval ends past the threshold, or an overflow run reaches its length.
+3. When either of those happens, the reservation follows the traffic: it becomes the smallest allowed one that carries the highest sample, or else the largest allowed.
+4. The overflow count resets at every resize, and at every sample that doesn't exceed the reservation.
+5. Every resize is recorded once, with the old and new values, the time and the reason. History is never rewritten.
+6. Only a tunnel's own router can post its samples, and only operators can see its history or change its settings.
+
+## Other rules
+- The threshold is a percentage of the current reservation. A difference of exactly the threshold isn't enough, and from a reservation of 0 any rise is.
+- The minimum and maximum needn't be multiples of the step, but some multiple has to lie between them.
+- A new tunnel starts at its lowest allowed reservation, and that isn't a resize.
+- Intervals are counted from when the tunnel was created. A sample belongs to the interval in which it arrives, by the server's clock, and one that arrives just as an interval ends belongs to the next.
+- An overflow run carries on across an interval's end, unless that resizes the tunnel.
+- A tunnel at its highest allowed reservation can't grow, so an overflow records nothing, and its count keeps rising.
+- An interval that ends while the server is down is acted on when it's back, and the resize has that later time.
