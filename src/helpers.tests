@@ -1,0 +1,28 @@
+// What the tests share.
+import json
+import server/scenarios { Reply, TestClient, anonymous, as_user }
+import ./main
+import ./policy { Policy }
+
+pub const usual = Policy {
+  min_kbps: 100,
+  max_kbps: 10_000,
+  step_kbps: 100,
+  threshold_percent: 10,
+  interval_seconds: 60,
+  overflow_samples: 3,
+}
+
+pub fn with_server(scene: fn()) {
+  scenarios.run(main.main, settings: ["ADMIN_NAME=admin", "ADMIN_PASSWORD=admin password"], scene)
+}
+
+pub fn log_in(name: Str) -> TestClient {
+  as_user(name)
+    .with_login(anonymous().post("/api/login", "name={name}&password={name}+password", :form))
+}
+
+pub fn post_tunnel(operator: TestClient, name: Str, router: Str, policy: Policy = usual) -> Reply {
+  body = json.object().put("name", name).put("router", router).put("policy", policy)
+  operator.post("/api/tunnels", body.finish())
+}
