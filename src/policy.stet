@@ -33,3 +33,29 @@ pub fn Policy.lowest(self) -> Kbps {
 
   @min_kbps.round_up(@step_kbps)
 }
+
+// The reservation for a peak of traffic: rounded up to the step, and kept within the limits.
+pub fn Policy.target(self, peak: Kbps) -> Kbps {
+  claim @allows(result)
+
+  // It falls short of the traffic only if nothing larger is allowed.
+  claim every other: Kbps {
+    if @allows(other) and other > result { result >= peak }
+  }
+
+  // Nothing smaller that's allowed would carry the traffic.
+  claim every other: Kbps {
+    if @allows(other) and other < result { other < peak }
+  }
+
+  highest = @max_kbps - @max_kbps % @step_kbps
+  peak.round_up(@step_kbps).clamp(@lowest(), highest)
+}
+
+pub fn Policy.is_past_threshold(self, current: Kbps, target: Kbps) -> Bool {
+  claim result
+    == (target * 100 > current * (100 + @threshold_percent)
+      or target * 100 < current * (100 - @threshold_percent))
+
+  (target - current).abs() * 100 > current * @threshold_percent
+}

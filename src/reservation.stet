@@ -1,13 +1,95 @@
-// A tunnel's reservation. Its fields can change only in this module, which uses no ports.
+// A tunnel's reservation, and when it's resized. Its fields can change only in this module, which
+// uses no ports.
 import server/store
 import ./policy { Kbps, Policy }
 
-pub type Reservation { pub readonly policy: Policy, pub readonly kbps: Kbps }
+pub type Reason = threshold
+
+// `peak_kbps` is the sample that decided the new size.
+pub data Resize { at: Moment, old_kbps: Kbps, new_kbps: Kbps, reason: Reason, peak_kbps: Kbps }
+  where old_kbps != new_kbps
+
+// An adjustment interval that has had a sample.
+pub data Interval { ends_at: Moment, peak_kbps: Kbps }
+
+pub type Reservation {
+  pub readonly policy: Policy,
+  pub readonly kbps: Kbps,
+  pub readonly intervals_from: Moment,      // Intervals follow each other from this time.
+  pub readonly interval: Interval? = none,  // Without a sample, there's nothing to do at its end.
+}
   claim @policy.min_kbps <= @kbps <= @policy.max_kbps
   claim @kbps % @policy.step_kbps == 0
 
 pub Reservation is store.Row, Equal
 
-pub fn Reservation.new(policy: Policy) -> Reservation {
-  Reservation { policy, kbps: policy.lowest() }
+pub fn Reservation.new(policy: Policy, now: Moment) -> Reservation {
+  Reservation { policy, kbps: policy.lowest(), intervals_from: now }
+}
+
+pub fn Reservation.is_interval_over(self, now: Moment) -> Bool {
+  claim result == (@interval is some(open) and now >= open.ends_at)
+
+  @interval is some(open) and open.ends_at <= now
+}
+
+// The end of the interval that `now` is in.
+fn Reservation.next_interval_end(self, now: Moment) -> Moment {
+  length = Duration.from_seconds(@policy.interval_seconds)
+  @intervals_from + (now - @intervals_from).round_down(length) + length
+}
+
+// Ends the interval if its time has come, and otherwise does nothing.
+pub fn Reservation.end_interval(edit self, now: Moment) -> Resize? {
+  claim @policy == old @policy and @intervals_from == old @intervals_from
+  claim if (old @interval) is some(ended) and ended.ends_at <= now {
+    @interval is none
+      and if @policy.is_past_threshold(old @kbps, @policy.target(ended.peak_kbps)) {
+        result is some(resize)
+          and resize.reason is :threshold
+          and resize.peak_kbps == ended.peak_kbps
+      } else {
+        result is none
+      }
+  } else {
+    result is none and self == old self
+  }
+
+  claim reports(result, old self, self, now)
+
+  if not @is_interval_over(now) { return none }
+  ended = try @interval.take()
+  if not @policy.is_past_threshold(@kbps, @policy.target(ended.peak_kbps)) { return none }
+  @resize_for(ended.peak_kbps, :threshold, now)
+}
+
+// Call `end_interval` first, so that a sample never counts toward an interval that's over.
+pub fn Reservation.add_sample(edit self, kbps: Kbps, now: Moment) {
+  proved require not @is_interval_over(now)
+  claim @policy == old @policy and @intervals_from == old @intervals_from
+  claim @interval?.peak_kbps == max(kbps, (old @interval)?.peak_kbps else 0)
+
+  // The end is worked out again each time, so that a clock that was set back can't leave it far in
+  // the future.
+  peak_kbps = max(kbps, @interval?.peak_kbps else 0)
+  @interval = Interval { ends_at: @next_interval_end(now), peak_kbps }
+}
+
+fn Reservation.resize_for(edit self, peak_kbps: Kbps, reason: Reason, now: Moment) -> Resize {
+  new_kbps = @policy.target(peak_kbps)
+  resize = Resize { at: now, old_kbps: @kbps, new_kbps, reason, peak_kbps }
+  @kbps = new_kbps
+  resize
+}
+
+// Whether a step returned a true account of its resize, or else left the size alone.
+spec fn reports(returned: Resize?, before: Reservation, after: Reservation, now: Moment) -> Bool {
+  if returned is some(resize) {
+    resize.at == now
+      and resize.old_kbps == before.kbps
+      and resize.new_kbps == after.kbps
+      and after.kbps == before.policy.target(resize.peak_kbps)
+  } else {
+    after.kbps == before.kbps
+  }
 }

@@ -37,12 +37,18 @@ pub State is saved_state.Stored {
   }
 }
 
-pub fn State.add_tunnel(edit self, name: Name, router: Name, policy: Policy) -> Tunnel {
+pub fn State.add_tunnel(
+  edit self,
+  name: Name,
+  router: Name,
+  policy: Policy,
+  now: Moment,
+) -> Tunnel {
   if @tunnels.has(name) {
     fail error.conflict("a tunnel already has that name", code: "taken")
   }
 
-  tunnel = Tunnel { router, reservation: Reservation(policy) }
+  tunnel = Tunnel { router, reservation: Reservation(policy, now) }
   @tunnels.insert(name, tunnel)
   tunnel
 }

@@ -22,8 +22,8 @@ fn view(name: Str, tunnel: Tunnel) -> TunnelView {
 data NewTunnel is Json { name: Name, router: Name, policy: Policy }
 
 fn create(caller: SignedIn<Text>, request: Request, new: NewTunnel) -> Response {
-  database.write(request, caller, (state, _) => {
-    tunnel = state.add_tunnel(new.name, new.router, new.policy)
+  database.write(request, caller, (state, tx) => {
+    tunnel = state.add_tunnel(new.name, new.router, new.policy, tx.now)
     Created(view(new.name, tunnel)).respond()
   })
 }
