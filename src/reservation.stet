@@ -3,7 +3,7 @@
 import server/store
 import ./policy { Kbps, Policy }
 
-pub type Reason = threshold
+pub type Reason = threshold | overflow
 
 // `peak_kbps` is the sample that decided the new size.
 pub data Resize { at: Moment, old_kbps: Kbps, new_kbps: Kbps, reason: Reason, peak_kbps: Kbps }
@@ -12,14 +12,19 @@ pub data Resize { at: Moment, old_kbps: Kbps, new_kbps: Kbps, reason: Reason, pe
 // An adjustment interval that has had a sample.
 pub data Interval { ends_at: Moment, peak_kbps: Kbps }
 
+// The latest samples, if each of them was above the reservation.
+pub data Run { length: Size = 0, peak_kbps: Kbps = 0 }
+
 pub type Reservation {
   pub readonly policy: Policy,
   pub readonly kbps: Kbps,
   pub readonly intervals_from: Moment,      // Intervals follow each other from this time.
   pub readonly interval: Interval? = none,  // Without a sample, there's nothing to do at its end.
+  pub readonly overflow: Run = Run {},
 }
   claim @policy.min_kbps <= @kbps <= @policy.max_kbps
   claim @kbps % @policy.step_kbps == 0
+  claim if @overflow.length == 0 { @overflow.peak_kbps == 0 } else { @overflow.peak_kbps > @kbps }
 
 pub Reservation is store.Row, Equal
 
@@ -56,6 +61,7 @@ pub fn Reservation.end_interval(edit self, now: Moment) -> Resize? {
   }
 
   claim reports(result, old self, self, now)
+  claim if result is none { @overflow == old @overflow } else { @overflow.length == 0 }
 
   if not @is_interval_over(now) { return none }
   ended = try @interval.take()
@@ -64,21 +70,53 @@ pub fn Reservation.end_interval(edit self, now: Moment) -> Resize? {
 }
 
 // Call `end_interval` first, so that a sample never counts toward an interval that's over.
-pub fn Reservation.add_sample(edit self, kbps: Kbps, now: Moment) {
+pub fn Reservation.add_sample(edit self, kbps: Kbps, now: Moment) -> Resize? {
   proved require not @is_interval_over(now)
   claim @policy == old @policy and @intervals_from == old @intervals_from
   claim @interval?.peak_kbps == max(kbps, (old @interval)?.peak_kbps else 0)
+  claim reports(result, old self, self, now)
+
+  // It resizes just when this sample completes a run, and the limits leave room to grow.
+  claim (result is not none)
+    == (kbps > old @kbps
+      and (old @overflow).length + 1 >= @policy.overflow_samples
+      and old @kbps + @policy.step_kbps <= @policy.max_kbps)
+
+  claim if result is some(resize) {
+    resize.reason is :overflow and resize.peak_kbps == max(kbps, (old @overflow).peak_kbps)
+  }
+
+  claim if result is not none or kbps <= old @kbps {
+    @overflow.length == 0
+  } else {
+    @overflow.length == (old @overflow).length + 1
+      and @overflow.peak_kbps == max(kbps, (old @overflow).peak_kbps)
+  }
+
+  // Traffic that's too high never takes bandwidth away.
+  claim @kbps >= old @kbps
 
   // The end is worked out again each time, so that a clock that was set back can't leave it far in
   // the future.
   peak_kbps = max(kbps, @interval?.peak_kbps else 0)
   @interval = Interval { ends_at: @next_interval_end(now), peak_kbps }
+
+  if kbps <= @kbps {
+    @overflow = Run {}
+    return none
+  }
+
+  @overflow = Run { length: @overflow.length + 1, peak_kbps: max(kbps, @overflow.peak_kbps) }
+  if @overflow.length < @policy.overflow_samples { return none }
+  if @policy.target(@overflow.peak_kbps) == @kbps { return none }  // It's as large as it may be.
+  @resize_for(@overflow.peak_kbps, :overflow, now)
 }
 
 fn Reservation.resize_for(edit self, peak_kbps: Kbps, reason: Reason, now: Moment) -> Resize {
   new_kbps = @policy.target(peak_kbps)
   resize = Resize { at: now, old_kbps: @kbps, new_kbps, reason, peak_kbps }
   @kbps = new_kbps
+  @overflow = Run {}
   resize
 }
 

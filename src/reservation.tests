@@ -6,7 +6,7 @@ fn second(n: Int) -> Moment { Moment.from_seconds(1_800_000_007 + n) }
 fn Reservation.add_samples(edit self, samples: [Kbps], now: Moment) {
   for kbps in samples {
     _ = @end_interval(now)
-    @add_sample(kbps, now)
+    _ = @add_sample(kbps, now)
   }
 }
 
@@ -68,4 +68,42 @@ test "a clock that's set back doesn't put off the interval's end" {
   reservation.add_samples([500], second(100_000_000))
   reservation.add_samples([300], second(-70))
   expect reservation.interval == Interval { ends_at: second(-60), peak_kbps: 500 }
+}
+
+test "a run resizes at once to its own highest sample, whatever the threshold" {
+  var reservation = reserved(1000, Policy { ..usual, threshold_percent: 500 })
+  reservation.add_samples([9000, 10, 1201, 1001], second(5))
+  expect reservation.kbps == 1000
+  expect reservation.add_sample(1001, second(6))
+    == Resize { at: second(6), old_kbps: 1000, new_kbps: 1300, reason: :overflow, peak_kbps: 1201 }
+  expect reservation.overflow.length == 0
+
+  // The interval goes on.
+  expect reservation.end_interval(second(60))?.new_kbps == 9000
+}
+
+test "a sample that equals the reservation ends a run" {
+  var reservation = reserved(1000)
+  reservation.add_samples([2000, 2000, 1000, 2000, 2000], second(5))
+  expect reservation.kbps == 1000 and reservation.overflow.length == 2
+}
+
+test "a resize at an interval's end resets the count" {
+  var reservation = reserved(1000)
+  reservation.add_samples([2000, 2000], second(5))
+  reservation.add_samples([3000], second(65))
+  expect reservation.kbps == 2000 and reservation.overflow.length == 1
+}
+
+test "a run carries on past an interval's end that doesn't resize" {
+  var reservation = reserved(1000)
+  reservation.add_samples([1050, 1050], second(5))
+  reservation.add_samples([1001], second(65))
+  expect reservation.kbps == 1100
+}
+
+test "a run at the maximum isn't a resize" {
+  var reservation = reserved(10_000)
+  for _ in 0..5 { expect reservation.add_sample(20_000, second(5)) is none }
+  expect reservation.overflow.length == 5
 }
