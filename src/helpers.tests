@@ -26,3 +26,16 @@ pub fn post_tunnel(operator: TestClient, name: Str, router: Str, policy: Policy 
   body = json.object().put("name", name).put("router", router).put("policy", policy)
   operator.post("/api/tunnels", body.finish())
 }
+
+pub fn post_key(operator: TestClient, router: Str) -> Reply {
+  operator.post("/api/routers/{router}/keys", "\{}")
+}
+
+// Returns a client that has a new key for this router.
+pub fn add_router(operator: TestClient, router: Str) -> TestClient {
+  with_key(router, post_key(operator, router))
+}
+
+pub fn with_key(router: Str, created: Reply) -> TestClient {
+  as_user(router).with_header("authorization", "Bearer {created.text_at("key")}")
+}

@@ -12,11 +12,13 @@ import server/http
 import server/members
 import server/saved_state
 import ./accounts
+import ./routers
 import ./state { database }
 import ./tunnels
 
 fn add_routes(edit router: http.Router<Text>) {
   accounts.add_routes(edit router)
+  routers.add_routes(edit router)
   tunnels.add_routes(edit router)
   router.health("/healthz", () => true)
 }
@@ -29,7 +31,7 @@ fn main() {
   system.private_file_modes()  // so that this machine's other users can't read what it saves
   host = settings.host("HOST") else "127.0.0.1"
   port = settings.port("PORT") else 8080
-  http_config = http.Config { max_body: 65_536, logged_params: ["name"] }
+  http_config = http.Config { max_body: 65_536, logged_params: ["name", "id"] }
 
   // Check the settings first, since opening the data may upgrade it, and that can't be undone.
   http_config.validate(host)

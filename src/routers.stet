@@ -1,0 +1,44 @@
+// Routers' keys. A router is only a name, which is the team that its keys belong to.
+import json { Json }
+import server/account
+import server/api_keys { Key }
+import server/http { Created, Reply, Request, Response, SignedIn }
+import server/members
+import server/verbs { Verbs }
+import ./state { database, Name }
+
+pub fn add_routes(edit router: http.Router<Text>) {
+  router.with(members.slow, group => group.write("POST /api/routers/:name/keys", create_key))
+  router.read("GET /api/routers/:name/keys", list_keys)
+  router.write("DELETE /api/routers/:name/keys/:id", revoke_key)
+}
+
+data NewKey is Json { label: Text = "", password: account.Password? }
+
+// A key outlasts the session, so ten minutes after logging in, this needs the password again. The
+// library adds the key's text to the reply, which is the only time that it's shown.
+fn create_key(caller: SignedIn<Text>, request: Request, name: Name, new: NewKey) -> Response {
+  api_keys.create(
+    request,
+    caller,
+    new.password,
+    new.label,
+    database,
+    password_grace: 10m,
+    (_, _, key) => Created(key).respond(),
+    rights: :team(name),
+  )
+}
+
+data Keys is Json { keys: List<Key> }
+
+fn list_keys(_: SignedIn<Text>, name: Name) -> Keys {
+  Keys { keys: api_keys.list(database.members(), :team(name)) }
+}
+
+fn revoke_key(caller: SignedIn<Text>, request: Request, name: Name, id: Str) -> Response {
+  database.write(request, caller, (_, tx) => {
+    api_keys.revoke(edit tx, :team(name), id)
+    http.empty(204)
+  })
+}
