@@ -39,3 +39,17 @@ pub fn add_router(operator: TestClient, router: Str) -> TestClient {
 pub fn with_key(router: Str, created: Reply) -> TestClient {
   as_user(router).with_header("authorization", "Bearer {created.text_at("key")}")
 }
+
+pub fn post_sample(router: TestClient, tunnel: Str, kbps: Int) -> Reply {
+  router.post("/api/tunnels/{tunnel}/samples", json.object().put("kbps", kbps).finish())
+}
+
+// Runs a scene in which the router ams1 has the tunnel ams-fra. It's passed the admin and ams1.
+pub fn with_tunnel(policy: Policy, scene: fn(TestClient, TestClient)) {
+  with_server(() => {
+    admin = log_in("admin")
+    ams1 = add_router(admin, "ams1")
+    expect post_tunnel(admin, "ams-fra", "ams1", policy).status() == 201
+    scene(admin, ams1)
+  })
+}

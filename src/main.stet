@@ -2,6 +2,12 @@
 //
 // What must never happen, and what stops it:
 // - A reservation is outside its limits, or off its step. `Reservation`'s claims rule that out.
+// - A resize has no cause, or one that's due is skipped. The claims on `Reservation`'s methods say
+//   just when each resizes, and no other module can change one.
+// - A resize isn't recorded, or is recorded twice. `State.rules` refuses that, whichever route or
+//   job tries.
+// - A router posts a sample for another's tunnel. `State.add_sample` refuses that, and nothing else
+//   adds one.
 
 import cores
 import settings
@@ -11,6 +17,7 @@ import server/config
 import server/http
 import server/members
 import server/saved_state
+import server/saved_state_disk
 import ./accounts
 import ./routers
 import ./state { database }
@@ -35,7 +42,8 @@ fn main() {
 
   // Check the settings first, since opening the data may upgrade it, and that can't be undone.
   http_config.validate(host)
-  with saved_state.Store = database.open(saved_state.Options { members: accounts.options }) {
+  store_options = saved_state.Options { members: accounts.options }
+  with saved_state.Store = saved_state_disk.open(database, store_options) {
     members.add_admin_from_env("ADMIN_NAME", "ADMIN_PASSWORD", database)
     cores.each(config.core_count(port), _ => {
       http.serve(

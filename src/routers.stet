@@ -1,16 +1,23 @@
-// Routers' keys. A router is only a name, which is the team that its keys belong to.
+// Routers' keys, and the samples that they post. A router is only a name, which is the team that
+// its keys belong to.
+import error
 import json { Json }
 import server/account
 import server/api_keys { Key }
 import server/http { Created, Reply, Request, Response, SignedIn }
 import server/members
 import server/verbs { Verbs }
+import ./policy { Kbps }
 import ./state { database, Name }
 
 pub fn add_routes(edit router: http.Router<Text>) {
   router.with(members.slow, group => group.write("POST /api/routers/:name/keys", create_key))
   router.read("GET /api/routers/:name/keys", list_keys)
   router.write("DELETE /api/routers/:name/keys/:id", revoke_key)
+
+  router.with(http.Options { caller_kinds: ["team_key"] }, group => {
+    group.write("POST /api/tunnels/:name/samples", add_sample)
+  })
 }
 
 data NewKey is Json { label: Text = "", password: account.Password? }
@@ -40,5 +47,18 @@ fn revoke_key(caller: SignedIn<Text>, request: Request, name: Name, id: Str) -> 
   database.write(request, caller, (_, tx) => {
     api_keys.revoke(edit tx, :team(name), id)
     http.empty(204)
+  })
+}
+
+data NewSample is Json { kbps: Kbps }
+data Receipt is Json { number: Int, reserved_kbps: Kbps }
+
+fn add_sample(caller: SignedIn<Text>, request: Request, name: Name, new: NewSample) -> Response {
+  database.write(request, caller, (state, tx) => {
+    router = api_keys.team_of(tx.members, caller) else fail error.forbidden()
+    state.add_sample(name, router, new.kbps, tx.now)
+    tunnel = state.tunnel(name)
+    Created(Receipt { number: tunnel.sample_count, reserved_kbps: tunnel.reservation.kbps })
+      .respond()
   })
 }

@@ -1,5 +1,7 @@
-import server/scenarios { count_writes_containing, wait }
-import ./helpers { add_router, log_in, post_key, post_tunnel, with_server }
+import server/scenarios { anonymous, count_writes_containing, power_loss, start, wait }
+import ./helpers {
+  add_router, log_in, post_key, post_sample, post_tunnel, usual, with_server, with_tunnel,
+}
 
 test "a key is shown once, and is listed until it's revoked" with scenarios {
   with_server(() => {
@@ -31,5 +33,40 @@ test "a router can't act as an operator" with scenarios {
     ams1 = add_router(log_in("admin"), "ams1")
     expect post_tunnel(ams1, "ams-fra", "ams1").status() == 401
     expect post_key(ams1, "fra1").status() == 401
+  })
+}
+
+test "a router is told the reservation, and its run outlasts a power failure" with scenarios {
+  with_tunnel(usual, (_, ams1) => {
+    expect post_sample(ams1, "ams-fra", 950).body == `{"number":1,"reserved_kbps":100}`
+    expect post_sample(ams1, "ams-fra", 200).body == `{"number":2,"reserved_kbps":100}`
+    power_loss()
+    start([])
+    expect post_sample(ams1, "ams-fra", 200).body == `{"number":3,"reserved_kbps":1000}`
+  })
+}
+
+test "only a tunnel's own router can post its samples" with scenarios {
+  with_tunnel(usual, (admin, ams1) => {
+    fra1 = add_router(admin, "fra1")
+    expect post_sample(fra1, "ams-fra", 1).status() == 404
+    expect post_sample(fra1, "ams-fra", 1).body == post_sample(fra1, "unknown", 1).body
+    expect post_sample(admin, "ams-fra", 1).status() == 401
+    expect post_sample(anonymous(), "ams-fra", 1).status() == 401
+    expect post_sample(ams1, "ams-fra", 1).int_at("number") == 1
+
+    key_id = admin.get("/api/routers/ams1/keys").text_at("keys.0.id")
+    expect admin.delete("/api/routers/ams1/keys/{key_id}").status() == 204
+    expect post_sample(ams1, "ams-fra", 1).status() == 401
+  })
+}
+
+test "a sample has to be a whole number in range" with scenarios {
+  with_tunnel(usual, (_, ams1) => {
+    for body in [`{"kbps":-1}`, `{"kbps":1000000000001}`, `{"kbps":1.5}`, `{}`] {
+      expect ams1.post("/api/tunnels/ams-fra/samples", body).status() == 400
+    }
+
+    expect post_sample(ams1, "ams-fra", 1_000_000_000_000).int_at("number") == 1
   })
 }

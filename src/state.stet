@@ -1,9 +1,9 @@
-// The stored data, and the rules that every change to it has to follow.
+// The stored data, the only functions that change it, and the rules for every change.
 import error
 import server/saved_state { Tx }
 import server/store
-import ./policy { Policy }
-import ./reservation { Reservation }
+import ./policy { Kbps, Policy }
+import ./reservation { Reservation, Resize }
 
 // The name of a tunnel or a router. It can go in a URL's path as it is.
 pub type Name = Text
@@ -15,13 +15,72 @@ fn is_name(text: Str) -> Bool {
     and text.bytes.all(byte => byte.is_letter() or byte.is_digit() or byte is '-' | '_' | '.')
 }
 
-// `router` is the one that posts this tunnel's samples.
-pub data Tunnel { router: Name, reservation: Reservation }
+pub data Tunnel {
+  router: Name,  // the one that posts its samples
+  reservation: Reservation,
+  sample_count: Size = 0,
+  resize_count: Size = 0,
+}
 
-pub type State { pub readonly tunnels: store.Table<Text, Tunnel> = store.Table() }
+// `reserved_kbps` is the reservation that the sample was compared with.
+pub data Sample { at: Moment, kbps: Kbps, reserved_kbps: Kbps }
+
+// Rows by their tunnel's name and a number that counts from 1. They pile up, so they're on disk.
+pub type History<Row: store.DiskRow + Copy + Owned> = store.Table<(Text, Int), Row, store.OnDisk>
+
+pub type State {
+  pub readonly tunnels: store.Table<Text, Tunnel> = store.Table(),
+  pub readonly samples: History<Sample> = store.Table(),
+  pub readonly resizes: History<Resize> = store.Table(),
+}
+
 pub State is store.Tables
 
 pub const database = saved_state.Database<State>.new()
+
+pub fn State.tunnel(self, name: Str) -> Tunnel {
+  @tunnels.get(name) else fail error.not_found("there's no such tunnel")
+}
+
+pub fn State.add_tunnel(edit self, name: Name, router: Name, policy: Policy, now: Moment) {
+  if @tunnels.has(name) {
+    fail error.conflict("a tunnel already has that name", code: "taken")
+  }
+
+  @tunnels.insert(name, Tunnel { router, reservation: Reservation(policy, now) })
+}
+
+// Ends the tunnel's interval, if its time has come.
+pub fn State.end_interval(edit self, name: Str, now: Moment) {
+  var tunnel = @tunnel(name)
+  resize = tunnel.reservation.end_interval(now)
+  @save(name, tunnel, resize)
+}
+
+pub fn State.add_sample(edit self, name: Str, router: Str, kbps: Kbps, now: Moment) {
+  claim if succeeds { (old @tunnels).row(name)?.router == router }
+
+  // A router isn't told whether another's tunnel exists.
+  if @tunnels.get(name)?.router != router { fail error.not_found("this router has no such tunnel") }
+  @end_interval(name, now)
+
+  var tunnel = @tunnel(name)
+  tunnel.sample_count += 1
+  sample = Sample { at: now, kbps, reserved_kbps: tunnel.reservation.kbps }
+  @samples.insert((name, tunnel.sample_count), sample)
+  resize = tunnel.reservation.add_sample(kbps, now)
+  @save(name, tunnel, resize)
+}
+
+// Saves a tunnel after one step, along with the resize that the step made.
+fn State.save(edit self, name: Str, take tunnel: Tunnel, resize: Resize?) {
+  if resize is some(made) {
+    tunnel.resize_count += 1
+    @resizes.insert((name, tunnel.resize_count), made)
+  }
+
+  @tunnels.put(name, tunnel)
+}
 
 pub State is saved_state.Stored {
   keeps_members = true
@@ -29,26 +88,50 @@ pub State is saved_state.Stored {
   // This runs after every change, whichever route or job made it. If a rule is broken, nothing is
   // saved.
   fn rules(before: State, after: State, edit tx: Tx) {
-    State { tunnels } = after  // A new table won't compile until it's listed here.
+    // A new table won't compile until it's listed here.
+    State { tunnels, samples, resizes } = after
 
     none_removed = tunnels.all_changes(before.tunnels, (_, _, tunnel) => tunnel is not none)
     kept_none_removed = tx.keeps_rule("a tunnel is never removed", none_removed)
     proved require kept_none_removed
+
+    only_added = samples.all_old_rows(before.samples, _ => false)
+      and resizes.all_old_rows(before.resizes, _ => false)
+    kept_only_added = tx.keeps_rule("history is never rewritten", only_added)
+    proved require kept_only_added
+
+    // One change can resize twice, when a sample ends an interval and then overflows. So these two
+    // rules make the new records a chain from the old reservation to the new one.
+    all_recorded = tunnels.all_changes(before.tunnels, (name, old_tunnel, tunnel) => {
+      match (old_tunnel, tunnel) {
+        (some(was), some(now)) =>
+          after.size_after(name, was, now.resize_count) == now.reservation.kbps
+        (none, some(new)) => new.resize_count == 0
+        (_, none) => true
+      }
+    })
+
+    kept_all_recorded = tx.keeps_rule("every resize is recorded", all_recorded)
+    proved require kept_all_recorded
+
+    all_real = resizes.all_changes(before.resizes, ((name, number), _, row) => {
+      row is some(resize)
+        and resize.at == tx.now
+        and before.tunnels.get(name) is some(was)
+        and tunnels.get(name) is some(now)
+        and was.resize_count < number <= now.resize_count
+        and after.size_after(name, was, number - 1) == resize.old_kbps
+    })
+
+    kept_all_real = tx.keeps_rule("each record is of a resize that has just happened", all_real)
+    proved require kept_all_real
   }
 }
 
-pub fn State.add_tunnel(
-  edit self,
-  name: Name,
-  router: Name,
-  policy: Policy,
-  now: Moment,
-) -> Tunnel {
-  if @tunnels.has(name) {
-    fail error.conflict("a tunnel already has that name", code: "taken")
-  }
-
-  tunnel = Tunnel { router, reservation: Reservation(policy, now) }
-  @tunnels.insert(name, tunnel)
-  tunnel
+// What the records say that a tunnel reserved after this many resizes, given what it `was` when the
+// change began.
+fn State.size_after(self, name: Str, was: Tunnel, resize_count: Int) -> Kbps? {
+  if resize_count < was.resize_count { return none }
+  if resize_count == was.resize_count { return was.reservation.kbps }
+  @resizes.get((name, resize_count))?.new_kbps
 }

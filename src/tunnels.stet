@@ -23,7 +23,7 @@ data NewTunnel is Json { name: Name, router: Name, policy: Policy }
 
 fn create(caller: SignedIn<Text>, request: Request, new: NewTunnel) -> Response {
   database.write(request, caller, (state, tx) => {
-    tunnel = state.add_tunnel(new.name, new.router, new.policy, tx.now)
-    Created(view(new.name, tunnel)).respond()
+    state.add_tunnel(new.name, new.router, new.policy, tx.now)
+    Created(view(new.name, state.tunnel(new.name))).respond()
   })
 }

@@ -1,0 +1,76 @@
+// Most of these break a rule in `State.rules` on purpose. The routes never do, so nothing else
+// would notice if a rule were weakened.
+import ./helpers { usual }
+
+const start = Moment.epoch()
+const later = Moment.epoch() + 1h
+
+// The tunnel "t", which has been resized from 100 to 500, and whose interval has peaked at 500.
+fn resized_once() -> State {
+  var state = State {}
+  state.add_tunnel("t", "r", Policy { ..usual, overflow_samples: 1 }, start)
+  state.add_sample("t", "r", 500, start)
+  state
+}
+
+// Returns the rule that this edit breaks, or "" if it's allowed.
+fn broken_rule(make_edit: fn(edit State) fails error.Error) -> Text {
+  before = resized_once()
+  var after = copy before, tx = saved_state.fake_tx("", later)
+  make_edit(edit after)
+  saved_state.run_rules(before, after, edit tx)
+  if tx.broken_rule is some(rule) { "{rule}" } else { "" }
+}
+
+// Resizes "t" from 500 to 900, and records it as `forge` leaves it.
+fn State.forge_resize(edit self, forge: fn(edit Resize?)) {
+  var tunnel = @tunnel("t")
+  _ = tunnel.reservation.end_interval(later)
+  var resize = tunnel.reservation.add_sample(900, later)
+  forge(edit resize)
+  @save("t", tunnel, resize)
+}
+
+const real = Resize { at: later, old_kbps: 500, new_kbps: 900, reason: :overflow, peak_kbps: 900 }
+
+test "a tunnel and its history stay" {
+  expect broken_rule(state => state.tunnels.remove("t")) == "a tunnel is never removed"
+  rewritten = "history is never rewritten"
+  expect broken_rule(state => state.samples.remove(("t", 1))) == rewritten
+  expect broken_rule(state => state.resizes.put(("t", 1), real)) == rewritten
+}
+
+test "a resize needs a true record" {
+  expect broken_rule(state => state.forge_resize(resize => resize = real)) == ""
+
+  for forged in [none, some(Resize { ..real, new_kbps: 800 })] {
+    expect broken_rule(state => state.forge_resize(resize => resize = forged))
+      == "every resize is recorded"
+  }
+
+  for forged in [Resize { ..real, old_kbps: 100 }, Resize { ..real, at: start }] {
+    expect broken_rule(state => state.forge_resize(resize => resize = forged))
+      == "each record is of a resize that has just happened"
+  }
+}
+
+test "a record needs a resize of its own" {
+  unreal = "each record is of a resize that has just happened"
+  expect broken_rule(state => state.resizes.insert(("t", 2), real)) == unreal
+  expect broken_rule(state => {
+    state.forge_resize(_ => {})
+    state.save("t", state.tunnel("t"), real)
+  }) == unreal
+}
+
+test "a sample can end an interval and then overflow, and both are recorded" {
+  var before = resized_once()
+  before.add_sample("t", "r", 200, start + 1m)
+  var after = copy before, tx = saved_state.fake_tx("", later)
+  after.add_sample("t", "r", 300, later)
+  saved_state.run_rules(before, after, edit tx)
+  expect tx.broken_rule is none
+
+  steps = after.resizes.all().values().map(row => (row.old_kbps, row.new_kbps, row.reason))
+  expect steps == [(100, 500, :overflow), (500, 200, :threshold), (200, 300, :overflow)]
+}
