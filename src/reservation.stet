@@ -1,9 +1,11 @@
 // A tunnel's reservation, and when it's resized. Its fields can change only in this module, which
 // uses no ports.
+import json { Json }
 import server/store
 import ./policy { Kbps, Policy }
 
 pub type Reason = threshold | overflow
+pub Reason is Json
 
 // `peak_kbps` is the sample that decided the new size.
 pub data Resize { at: Moment, old_kbps: Kbps, new_kbps: Kbps, reason: Reason, peak_kbps: Kbps }

@@ -1,13 +1,26 @@
-// The operators' JSON routes for tunnels.
+// The operators' JSON routes for tunnels and their history.
 import json { Json }
 import server/http { Created, Reply, Request, Response, SignedIn }
 import server/verbs { Verbs }
 import ./policy { Kbps, Policy }
+import ./reservation { Reason, Resize }
 import ./state { database, Name, Tunnel }
 
-pub fn add_routes(edit router: http.Router<Text>) { router.write("POST /api/tunnels", create) }
+pub fn add_routes(edit router: http.Router<Text>) {
+  router.read("GET /api/tunnels", list)
+  router.write("POST /api/tunnels", create)
+  router.read("GET /api/tunnels/:name", show)
+  router.read("GET /api/tunnels/:name/samples", list_samples)
+  router.read("GET /api/tunnels/:name/resizes", list_resizes)
+}
 
-data TunnelView is Json { name: Text, router: Text, policy: Policy, reserved_kbps: Kbps }
+data TunnelView is Json {
+  name: Text,
+  router: Text,
+  policy: Policy,
+  reserved_kbps: Kbps,
+  overflow_count: Int,
+}
 
 fn view(name: Str, tunnel: Tunnel) -> TunnelView {
   reservation = tunnel.reservation
@@ -16,6 +29,7 @@ fn view(name: Str, tunnel: Tunnel) -> TunnelView {
     router: tunnel.router,
     policy: reservation.policy,
     reserved_kbps: reservation.kbps,
+    overflow_count: reservation.overflow.length,
   }
 }
 
@@ -25,5 +39,68 @@ fn create(caller: SignedIn<Text>, request: Request, new: NewTunnel) -> Response 
   database.write(request, caller, (state, tx) => {
     state.add_tunnel(new.name, new.router, new.policy, tx.now)
     Created(view(new.name, state.tunnel(new.name))).respond()
+  })
+}
+
+fn show(_: SignedIn<Text>, name: Name) -> TunnelView { view(name, database.state().tunnel(name)) }
+
+type PageSize = Int where 1 <= it <= 1000
+
+// `from` is the `next` of the page before.
+data Wanted is http.Query { from: Text = "", limit: PageSize = 100 }
+
+data Listing<Item> { items: List<Item>, next: Text? }
+Listing<Item: Json> is Json { writes_null = true }
+
+fn list(_: SignedIn<Text>, request: Request, wanted: Wanted) -> Listing<TunnelView> {
+  database.read(request, state => {
+    page = state.tunnels.all().page(wanted.from, wanted.limit, (name, tunnel) => view(name, tunnel))
+    Listing { items: page.items, next: page.next }
+  })
+}
+
+data SampleView is Json { number: Int, at: Moment, kbps: Kbps, reserved_kbps: Kbps }
+
+fn list_samples(
+  _: SignedIn<Text>,
+  request: Request,
+  name: Name,
+  wanted: Wanted,
+) -> Listing<SampleView> {
+  database.read(request, state => {
+    _ = state.tunnel(name)
+    newest_first = state.samples.all().under(name).reversed()
+    page = newest_first.page(wanted.from, wanted.limit, ((_, number), sample) => {
+      SampleView { number, at: sample.at, kbps: sample.kbps, reserved_kbps: sample.reserved_kbps }
+    })
+
+    Listing { items: page.items, next: page.next }
+  })
+}
+
+data ResizeView is Json {
+  number: Int,
+  at: Moment,
+  old_kbps: Kbps,
+  new_kbps: Kbps,
+  reason: Reason,
+  peak_kbps: Kbps,
+}
+
+fn list_resizes(
+  _: SignedIn<Text>,
+  request: Request,
+  name: Name,
+  wanted: Wanted,
+) -> Listing<ResizeView> {
+  database.read(request, state => {
+    _ = state.tunnel(name)
+    newest_first = state.resizes.all().under(name).reversed()
+    page = newest_first.page(wanted.from, wanted.limit, ((_, number), resize) => {
+      Resize { at, old_kbps, new_kbps, reason, peak_kbps } = resize
+      ResizeView { number, at, old_kbps, new_kbps, reason, peak_kbps }
+    })
+
+    Listing { items: page.items, next: page.next }
   })
 }

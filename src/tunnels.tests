@@ -1,5 +1,5 @@
 import server/scenarios { anonymous, kill, start }
-import ./helpers { log_in, post_tunnel, usual, with_server }
+import ./helpers { log_in, post_sample, post_tunnel, usual, with_server, with_tunnel }
 
 test "a new tunnel has its lowest reservation, and keeps its name after a crash" with scenarios {
   with_server(() => {
@@ -49,5 +49,50 @@ test "settings that can't work are refused" with scenarios {
     }
 
     expect admin.post("/api/tunnels", good).status() == 201
+  })
+}
+
+test "a resize is listed with its values, its time and its reason" with scenarios {
+  with_tunnel(usual, (admin, ams1) => {
+    for kbps in [950, 200, 300, 1001] { _ = post_sample(ams1, "ams-fra", kbps) }
+    tunnel = admin.get("/api/tunnels/ams-fra")
+    expect tunnel.int_at("reserved_kbps") == 1000 and tunnel.int_at("overflow_count") == 1
+
+    samples = admin.get("/api/tunnels/ams-fra/samples")
+    expect samples.int_at("items.0.kbps") == 1001
+      and samples.int_at("items.0.reserved_kbps") == 1000
+    expect samples.int_at("items.1.kbps") == 300 and samples.int_at("items.1.reserved_kbps") == 100
+
+    resize = json.object()
+      .put("number", 1)
+      .put("at", samples.text_at("items.1.at"))
+      .put("old_kbps", 100)
+      .put("new_kbps", 1000)
+      .put("reason", "overflow")
+      .put("peak_kbps", 950)
+    expect admin.get("/api/tunnels/ams-fra/resizes").json_at("items") == "[{resize.finish()}]"
+  })
+}
+
+test "pages of history have one tunnel's rows, and don't shift as more arrive" with scenarios {
+  with_tunnel(usual, (admin, ams1) => {
+    _ = post_tunnel(admin, "ams-fra2", "ams1")
+    for kbps in 1..=3 {
+      _ = post_sample(ams1, "ams-fra", kbps)
+      _ = post_sample(ams1, "ams-fra2", 500)
+    }
+
+    first = admin.get("/api/tunnels/ams-fra/samples?limit=2")
+    expect first.int_at("items.0.kbps") == 3 and first.int_at("items.1.kbps") == 2
+    _ = post_sample(ams1, "ams-fra", 4)
+    last = admin.get("/api/tunnels/ams-fra/samples?limit=2&from={first.text_at("next")}")
+    expect last.int_at("items.size") == 1 and last.int_at("items.0.kbps") == 1
+    expect last.json_at("next") == "null"
+
+    expect admin.get("/api/tunnels/ams-fra/resizes").int_at("items.size") == 0
+    expect admin.get("/api/tunnels").text_at("items.1.name") == "ams-fra2"
+    for path in ["", "/samples", "/resizes"] {
+      expect admin.get("/api/tunnels/ams{path}").status() == 404
+    }
   })
 }
