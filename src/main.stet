@@ -19,6 +19,7 @@ import server/members
 import server/saved_state
 import server/saved_state_disk
 import ./accounts
+import ./intervals
 import ./routers
 import ./state { database }
 import ./tunnels
@@ -27,6 +28,7 @@ fn add_routes(edit router: http.Router<Text>) {
   accounts.add_routes(edit router)
   routers.add_routes(edit router)
   tunnels.add_routes(edit router)
+  intervals.add_job(edit router)
   router.health("/healthz", () => true)
 }
 

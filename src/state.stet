@@ -22,6 +22,14 @@ pub data Tunnel {
   resize_count: Size = 0,
 }
 
+pub data TunnelIndexes { interval_ends: store.Due }
+
+pub TunnelIndexes is store.Indexes<Text, Tunnel> {
+  fn add_keys(edit self, _name: Text, tunnel: Tunnel) {
+    @interval_ends.add(tunnel.reservation.interval?.ends_at)
+  }
+}
+
 // `reserved_kbps` is the reservation that the sample was compared with.
 pub data Sample { at: Moment, kbps: Kbps, reserved_kbps: Kbps }
 
@@ -29,7 +37,7 @@ pub data Sample { at: Moment, kbps: Kbps, reserved_kbps: Kbps }
 pub type History<Row: store.DiskRow + Copy + Owned> = store.Table<(Text, Int), Row, store.OnDisk>
 
 pub type State {
-  pub readonly tunnels: store.Table<Text, Tunnel> = store.Table(),
+  pub readonly tunnels: store.Table<Text, Tunnel, store.InMemory, TunnelIndexes> = store.Table(),
   pub readonly samples: History<Sample> = store.Table(),
   pub readonly resizes: History<Resize> = store.Table(),
 }
@@ -62,6 +70,8 @@ pub fn State.add_sample(edit self, name: Str, router: Str, kbps: Kbps, now: Mome
 
   // A router isn't told whether another's tunnel exists.
   if @tunnels.get(name)?.router != router { fail error.not_found("this router has no such tunnel") }
+
+  // The job that ends intervals may not have reached this one yet.
   @end_interval(name, now)
 
   var tunnel = @tunnel(name)

@@ -1,0 +1,81 @@
+import tasks
+import server/scenarios { Reply, TestClient, kill, start, wait }
+import ./helpers { post_sample, usual, with_tunnel }
+import ./policy { Policy }
+
+// Each of the tunnel's resizes, oldest first, as in "100 to 500: threshold".
+fn resizes(operator: TestClient) -> List<Text> {
+  listed = operator.get("/api/tunnels/ams-fra/resizes")
+  List
+    .filled_by(Size(listed.int_at("items.size")), i => {
+      (old_kbps, new_kbps) =
+        (listed.int_at("items.{i}.old_kbps"), listed.int_at("items.{i}.new_kbps"))
+      "{old_kbps} to {new_kbps}: {listed.text_at("items.{i}.reason")}"
+    })
+    .reversed()
+}
+
+test "intervals end by themselves, and silent ones change nothing" with scenarios {
+  with_tunnel(usual, (admin, ams1) => {
+    _ = post_sample(ams1, "ams-fra", 450)
+    wait(58s)
+    expect resizes(admin).is_empty()
+    wait(3s)
+    expect resizes(admin) == ["100 to 500: threshold"]
+
+    wait(5m)
+    _ = post_sample(ams1, "ams-fra", 150)
+    wait(1m)
+    expect resizes(admin) == ["100 to 500: threshold", "500 to 200: threshold"]
+  })
+}
+
+test "an interval that ends while the server is down is acted on once" with scenarios {
+  with_tunnel(usual, (admin, ams1) => {
+    _ = post_sample(ams1, "ams-fra", 450)
+    for _ in 0..2 {
+      kill()
+      wait(5m)
+      start([])
+      wait(2s)
+      expect resizes(admin) == ["100 to 500: threshold"]
+    }
+  })
+}
+
+fn post_once(router: TestClient, key: Int, kbps: Int) -> Reply {
+  post_sample(router.with_header("idempotency-key", "sample-{key}"), "ams-fra", kbps)
+}
+
+test "samples that race each other and an interval's end make one resize" with scenarios {
+  with_tunnel(Policy { ..usual, interval_seconds: 2 }, (admin, ams1) => {
+    _ = post_sample(ams1, "ams-fra", 450)
+    scenarios.move_clock(2s)
+    replies = simulate(only: [], () => tasks.map_index(3, i => post_once(ams1, i, 450)))
+    expect replies.map(reply => reply.int_at("number")).sorted() == [2, 3, 4]
+    expect resizes(admin) == ["100 to 500: threshold"]
+  })
+}
+
+test "whatever fails, retried samples count once and make one resize" with scenarios {
+  set_time_limit(5m)
+  with_tunnel(Policy { ..usual, interval_seconds: 86_400 }, (admin, ams1) => {
+    replies = simulate(() => tasks.map_index(3, i => post_once(ams1, i, 450)))
+    saved = admin.get("/api/tunnels/ams-fra/samples").int_at("items.size")
+    expect saved >= replies.count(reply => reply.end is :status(201))
+
+    for i in 0..3 { expect post_once(ams1, i, 450).status() == 201 }
+    expect admin.get("/api/tunnels/ams-fra/samples").int_at("items.size") == 3
+    expect resizes(admin) == ["100 to 500: overflow"]
+  })
+}
+
+test "whatever fails as an interval ends, it makes one resize" with scenarios {
+  set_time_limit(5m)
+  with_tunnel(Policy { ..usual, interval_seconds: 2 }, (admin, ams1) => {
+    _ = post_sample(ams1, "ams-fra", 450)
+    simulate(() => wait(3s))
+    expect scenarios.becomes_true(2m, () => not resizes(admin).is_empty())
+    expect resizes(admin) == ["100 to 500: threshold"]
+  })
+}
