@@ -23,3 +23,4 @@
 - An overflow run carries on across an interval's end, unless that resizes the tunnel.
 - A tunnel at its highest allowed reservation can't grow, so an overflow records nothing, and its count keeps rising.
 - An interval that ends while the server is down is acted on when it's back, and the resize has that later time.
+- New settings keep the overflow count and the interval's samples so far. If the interval's length changes, it runs for the new length from then, and later intervals follow on from it.

@@ -27,6 +27,11 @@ pub fn post_tunnel(operator: TestClient, name: Str, router: Str, policy: Policy 
   operator.post("/api/tunnels", body.finish())
 }
 
+pub fn put_settings(operator: TestClient, name: Str, router: Str, policy: Policy) -> Reply {
+  body = json.object().put("router", router).put("policy", policy)
+  operator.put("/api/tunnels/{name}", body.finish())
+}
+
 pub fn post_key(operator: TestClient, router: Str) -> Reply {
   operator.post("/api/routers/{router}/keys", "\{}")
 }

@@ -114,6 +114,26 @@ pub fn Reservation.add_sample(edit self, kbps: Kbps, now: Moment) -> Resize? {
   @resize_for(@overflow.peak_kbps, :overflow, now)
 }
 
+// Returns false if `policy` doesn't allow the current size, since new settings are no reason to
+// resize. Call `end_interval` first, so that an interval that's over is judged by its own settings.
+pub fn Reservation.set_policy(edit self, policy: Policy, now: Moment) -> Bool {
+  proved require not @is_interval_over(now)
+  claim result == policy.allows(@kbps)
+  claim if result { @policy == policy } else { self == old self }
+  claim @kbps == old @kbps and @overflow == old @overflow
+  claim @interval?.peak_kbps == (old @interval)?.peak_kbps
+
+  if not policy.allows(@kbps) { return false }
+  is_new_length = policy.interval_seconds != @policy.interval_seconds
+  @policy = policy
+  if is_new_length {
+    @intervals_from = now
+    @interval = @interval.map(open => Interval { ..open, ends_at: @next_interval_end(now) })
+  }
+
+  true
+}
+
 fn Reservation.resize_for(edit self, peak_kbps: Kbps, reason: Reason, now: Moment) -> Resize {
   new_kbps = @policy.target(peak_kbps)
   resize = Resize { at: now, old_kbps: @kbps, new_kbps, reason, peak_kbps }

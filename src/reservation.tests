@@ -107,3 +107,12 @@ test "a run at the maximum isn't a resize" {
   for _ in 0..5 { expect reservation.add_sample(20_000, second(5)) is none }
   expect reservation.overflow.length == 5
 }
+
+test "only a new length restarts the interval, which keeps its samples" {
+  var reservation = reserved(1000)
+  reservation.add_samples([500], second(5))
+  expect reservation.set_policy(Policy { ..usual, threshold_percent: 5 }, second(10))
+  expect reservation.interval == Interval { ends_at: second(60), peak_kbps: 500 }
+  expect reservation.set_policy(Policy { ..usual, interval_seconds: 30 }, second(10))
+  expect reservation.interval == Interval { ends_at: second(40), peak_kbps: 500 }
+}

@@ -58,6 +58,18 @@ pub fn State.add_tunnel(edit self, name: Name, router: Name, policy: Policy, now
   @tunnels.insert(name, Tunnel { router, reservation: Reservation(policy, now) })
 }
 
+pub fn State.change_settings(edit self, name: Str, router: Name, policy: Policy, now: Moment) {
+  @end_interval(name, now)
+
+  var tunnel = @tunnel(name)
+  tunnel.router = router
+  if not tunnel.reservation.set_policy(policy, now) {
+    fail error.conflict("these settings don't allow the current reservation", code: "not_allowed")
+  }
+
+  @tunnels.put(name, tunnel)
+}
+
 // Ends the tunnel's interval, if its time has come.
 pub fn State.end_interval(edit self, name: Str, now: Moment) {
   var tunnel = @tunnel(name)

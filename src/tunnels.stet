@@ -10,6 +10,7 @@ pub fn add_routes(edit router: http.Router<Text>) {
   router.read("GET /api/tunnels", list)
   router.write("POST /api/tunnels", create)
   router.read("GET /api/tunnels/:name", show)
+  router.write("PUT /api/tunnels/:name", change_settings)
   router.read("GET /api/tunnels/:name/samples", list_samples)
   router.read("GET /api/tunnels/:name/resizes", list_resizes)
 }
@@ -43,6 +44,20 @@ fn create(caller: SignedIn<Text>, request: Request, new: NewTunnel) -> Response 
 }
 
 fn show(_: SignedIn<Text>, name: Name) -> TunnelView { view(name, database.state().tunnel(name)) }
+
+data Settings is Json { router: Name, policy: Policy }
+
+fn change_settings(
+  caller: SignedIn<Text>,
+  request: Request,
+  name: Name,
+  new: Settings,
+) -> Response {
+  database.write(request, caller, (state, tx) => {
+    state.change_settings(name, new.router, new.policy, tx.now)
+    http.json_of(200, view(name, state.tunnel(name)))
+  })
+}
 
 type PageSize = Int where 1 <= it <= 1000
 

@@ -1,5 +1,7 @@
 import server/scenarios { anonymous, kill, start }
-import ./helpers { log_in, post_sample, post_tunnel, usual, with_server, with_tunnel }
+import ./helpers {
+  add_router, log_in, post_sample, post_tunnel, put_settings, usual, with_server, with_tunnel,
+}
 
 test "a new tunnel has its lowest reservation, and keeps its name after a crash" with scenarios {
   with_server(() => {
@@ -94,5 +96,31 @@ test "pages of history have one tunnel's rows, and don't shift as more arrive" w
     for path in ["", "/samples", "/resizes"] {
       expect admin.get("/api/tunnels/ams{path}").status() == 404
     }
+  })
+}
+
+test "new settings never move the reservation" with scenarios {
+  with_tunnel(Policy { ..usual, max_kbps: 1000, overflow_samples: 1 }, (admin, ams1) => {
+    expect post_sample(ams1, "ams-fra", 5000).int_at("reserved_kbps") == 1000
+    for policy in [
+      Policy { ..usual, max_kbps: 999 },
+      Policy { ..usual, min_kbps: 1001 },
+      Policy { ..usual, step_kbps: 300 },
+    ] {
+      expect put_settings(admin, "ams-fra", "ams1", policy).status() == 409
+    }
+
+    roomier = Policy { ..usual, overflow_samples: 1 }
+    expect put_settings(admin, "ams-fra", "ams1", roomier).int_at("reserved_kbps") == 1000
+    expect post_sample(ams1, "ams-fra", 5000).int_at("reserved_kbps") == 5000
+    expect put_settings(admin, "unknown", "ams1", usual).status() == 404
+  })
+}
+
+test "a tunnel can move to another router" with scenarios {
+  with_tunnel(usual, (admin, ams1) => {
+    expect put_settings(admin, "ams-fra", "ams2", usual).text_at("router") == "ams2"
+    expect post_sample(ams1, "ams-fra", 1).status() == 404
+    expect post_sample(add_router(admin, "ams2"), "ams-fra", 1).status() == 201
   })
 }
