@@ -46,6 +46,8 @@ pub State is store.Tables
 
 pub const database = saved_state.Database<State>.new()
 
+pub fn State.new() -> State { State {} }
+
 pub fn State.tunnel(self, name: Str) -> Tunnel {
   @tunnels.get(name) else fail error.not_found("there's no such tunnel")
 }
