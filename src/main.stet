@@ -20,12 +20,15 @@ import server/saved_state
 import server/saved_state_disk
 import ./accounts
 import ./intervals
+import ./layout
+import ./pages
 import ./routers
 import ./state { database }
 import ./tunnels
 
 fn add_routes(edit router: http.Router<Text>) {
   accounts.add_routes(edit router)
+  pages.add_routes(edit router)
   routers.add_routes(edit router)
   tunnels.add_routes(edit router)
   intervals.add_job(edit router)
@@ -53,7 +56,7 @@ fn main() {
         port,
         http_config,
         sign_in,
-        http.coded_errors,
+        layout.failure,
         add_routes,
         store: database.upkeep(),
       )

@@ -1,0 +1,41 @@
+// What the web pages have in common.
+import error
+import markup
+import server/http { Request, Response }
+import server/page
+
+const style: Html = embed "style.html"
+
+pub fn for_operator(title: Str, content: Html) -> Response {
+  log_out: Html = "<form method='post' action='/logout'><button>Log out</button></form>"
+  page.html(200, document(title, log_out, content))
+}
+
+pub fn for_anyone(status: u16, title: Str, content: Html) -> Response {
+  page.html(status, document(title, "", content))
+}
+
+fn document(title: Str, controls: Html, content: Html) -> Html {
+  """
+    <!doctype html>
+    <html lang="en">
+    <head>
+    <meta charset="utf-8">
+    <meta name="viewport" content="width=device-width, initial-scale=1">
+    <title>{title}</title>
+    {style}
+    </head>
+    <body>
+    <header><a href="/">Auto-bandwidth console</a>{controls}</header>
+    <main><h1>{title}</h1>{content}</main>
+    </body>
+    </html>
+    """
+}
+
+// A failure is JSON for the API, and a page for a browser.
+pub fn failure(request: Request, failed: error.Error) -> Response {
+  if request.path.starts_with("/api/") { return http.coded_errors(request, failed) }
+  if failed.status == 401 { return http.redirect("/login") }
+  for_anyone(failed.status, "Error {failed.status}", "<p>{failed.public_message()}</p>")
+}
