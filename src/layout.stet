@@ -4,6 +4,8 @@ import markup
 import server/http { Request, Response }
 import server/page
 
+pub const rows_per_page = 50
+
 const style: Html = embed "style.html"
 
 pub fn for_operator(title: Str, content: Html) -> Response {
@@ -31,6 +33,10 @@ fn document(title: Str, controls: Html, content: Html) -> Html {
     </body>
     </html>
     """
+}
+
+pub fn number_cells(numbers: [Int]) -> List<Html> {
+  numbers.map<Html>(number => "<td class='number'>{number.with_commas()}</td>")
 }
 
 // A failure is JSON for the API, and a page for a browser.

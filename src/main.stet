@@ -19,16 +19,18 @@ import server/members
 import server/saved_state
 import server/saved_state_disk
 import ./accounts
+import ./history_page
 import ./intervals
 import ./layout
-import ./pages
+import ./list_page
 import ./routers
 import ./state { database }
 import ./tunnels
 
 fn add_routes(edit router: http.Router<Text>) {
   accounts.add_routes(edit router)
-  pages.add_routes(edit router)
+  list_page.add_routes(edit router)
+  history_page.add_routes(edit router)
   routers.add_routes(edit router)
   tunnels.add_routes(edit router)
   intervals.add_job(edit router)

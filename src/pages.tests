@@ -1,5 +1,6 @@
 import server/scenarios { Reply, anonymous }
-import ./helpers { log_in, post_tunnel, usual, with_server, with_tunnel }
+import ./policy { Policy }
+import ./helpers { log_in, post_sample, post_tunnel, usual, with_server, with_tunnel }
 
 // The address of the page's first link that has this text.
 fn link(shown: Reply, label: Str) -> Text {
@@ -33,5 +34,52 @@ test "a long list of tunnels comes in pages" with scenarios {
     expect first.contains("tunnel-50") and not first.contains("tunnel-51")
     second = admin.get(link(first, "More tunnels"))
     expect second.contains("tunnel-51") and not second.contains("tunnel-50")
+  })
+}
+
+// The text of each row in one of the page's sections, without its time.
+fn rows(shown: Reply, section: Str) -> List<Text> {
+  (table, _) = (shown.body.cut_text(`id="` + section + `"`).1 else "").cut_text("</section>")
+  table.split_text("</time>").list()[1..].map(rest => {
+    cells = rest.cut_text("</tr>").0.split('<').map<Text>(part => part.cut('>').1 else "")
+    cells.filter(cell => not cell.is_blank()).join(" | ")
+  })
+}
+
+test "a tunnel's page shows its samples and resizes, newest first" with scenarios {
+  with_tunnel(usual, (admin, ams1) => {
+    path = link(admin.get("/"), "ams-fra")
+    expect admin.get(path).contains("No samples yet.")
+      and admin.get(path).contains("No resizes yet.")
+    for kbps in [1950, 200, 300, 2000] { _ = post_sample(ams1, "ams-fra", kbps) }
+
+    shown = admin.get(path)
+    expect rows(shown, "samples")
+      == ["2,000 | 2,000", "300 | 100 | over", "200 | 100 | over", "1,950 | 100 | over"]
+    expect rows(shown, "resizes") == ["100 | 2,000 | 1,950 | overflow"]
+    expect shown.contains("<dd>2,000 kbit/s</dd>")
+
+    expect admin.get("/tunnels/unknown").status() == 404
+    expect anonymous().get(path).header("location") == "/login"
+    expect ams1.get(path).header("location") == "/login"
+  })
+}
+
+test "samples and resizes are paged separately" with scenarios {
+  with_tunnel(Policy { ..usual, overflow_samples: 1 }, (admin, ams1) => {
+    for i in 1..=51 { _ = post_sample(ams1, "ams-fra", i * 100 + 1) }
+    path = "/tunnels/ams-fra"
+    newest = admin.get(path)
+    expect rows(newest, "samples").size == 50 and rows(newest, "resizes").size == 50
+
+    older = admin.get(path + link(newest, "Older samples"))
+    expect rows(older, "samples") == ["101 | 100 | over"] and rows(older, "resizes").size == 50
+
+    oldest = admin.get(path + link(older, "Older resizes"))
+    expect rows(oldest, "samples") == ["101 | 100 | over"] and not oldest.contains("Older")
+    expect rows(oldest, "resizes") == ["100 | 200 | 101 | overflow"]
+
+    back = admin.get(path + link(oldest, "Newest samples"))
+    expect rows(back, "samples").size == 50 and rows(back, "resizes").size == 1
   })
 }

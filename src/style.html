@@ -6,6 +6,12 @@
   table { width: 100%; border-collapse: collapse; font-variant-numeric: tabular-nums; }
   th, td { padding: 0.25rem 0.6rem; border-bottom: 1px solid #8884; text-align: left; }
   .number { text-align: right; }
+  .over { background: #f903; }
+  .history { display: flex; flex-wrap: wrap; gap: 0 3rem; }
+  .history section { flex: auto; overflow-x: auto; }
+  dl { display: flex; flex-wrap: wrap; gap: 0.75rem 2.5rem; }
+  dt { opacity: 0.7; }
+  dd { margin: 0; font-weight: 600; }
   nav { display: flex; gap: 1rem; margin-top: 0.75rem; }
   label { display: grid; max-width: 20rem; margin-bottom: 1rem; }
   input, button { font: inherit; padding: 0.25rem 0.6rem; }

@@ -1,11 +1,9 @@
-// The pages that operators browse.
+// The page that lists the tunnels.
 import markup
 import server/http { Request, Response, SignedIn }
 import server/verbs { Verbs }
-import ./layout
+import ./layout { number_cells, rows_per_page }
 import ./state { database, Tunnel }
-
-const rows_per_page = 50
 
 pub fn add_routes(edit router: http.Router<Text>) { router.read("GET /", list_tunnels) }
 
@@ -41,9 +39,5 @@ fn list_tunnels(_: SignedIn<Text>, request: Request, cursor: ListCursor) -> Resp
 
 fn tunnel_row(name: Str, tunnel: Tunnel) -> Html {
   numbers = number_cells([tunnel.reservation.kbps, tunnel.sample_count, tunnel.resize_count])
-  "<tr><td>{name}</td><td>{tunnel.router}</td>{numbers}</tr>"
-}
-
-fn number_cells(numbers: [Int]) -> List<Html> {
-  numbers.map<Html>(number => "<td class='number'>{number.with_commas()}</td>")
+  "<tr><td><a href='/tunnels/{name}'>{name}</a></td><td>{tunnel.router}</td>{numbers}</tr>"
 }

@@ -1,0 +1,116 @@
+// A tunnel's page, with its samples and its resizes.
+import markup
+import time
+import server/http { Request, Response, SignedIn }
+import server/verbs { Verbs }
+import ./layout { number_cells, rows_per_page }
+import ./reservation { Resize }
+import ./state { database, Name, Sample, State, Tunnel }
+
+pub fn add_routes(edit router: http.Router<Text>) { router.read("GET /tunnels/:name", show) }
+
+// Where each table starts. "" is its newest row.
+data Cursors is http.Query { samples: Text = "", resizes: Text = "" }
+
+fn show(_: SignedIn<Text>, request: Request, name: Name, cursors: Cursors) -> Response {
+  content = database.read(request, state => history(state, name, cursors))
+  layout.for_operator(name, content)
+}
+
+fn history(state: State, name: Str, cursors: Cursors) -> Html {
+  """
+    <section id="summary">{summary(state.tunnel(name))}</section>
+    <div class="history">
+    <section id="samples"><h2>Samples</h2>{samples(state, name, cursors)}</section>
+    <section id="resizes"><h2>Resizes</h2>{resizes(state, name, cursors)}</section>
+    </div>
+    """
+}
+
+fn summary(tunnel: Tunnel) -> Html {
+  reservation = tunnel.reservation
+  policy = reservation.policy
+  interval: Html = if reservation.interval is some(open) {
+    "Peak of {open.peak_kbps.with_commas()} kbit/s, ends {timestamp(open.ends_at)} UTC"
+  } else {
+    "No samples in it"
+  }
+
+  """
+    <dl>
+    <div><dt>Reserved</dt><dd>{reservation.kbps.with_commas()} kbit/s</dd></div>
+    <div><dt>Overflow count</dt><dd>{reservation.overflow.length} of {policy.overflow_samples}</dd></div>
+    <div><dt>This interval</dt><dd>{interval}</dd></div>
+    </dl>
+    <p>Router {tunnel.router}. From {policy.min_kbps.with_commas()} to {policy.max_kbps.with_commas()}
+    kbit/s in steps of {policy.step_kbps.with_commas()}, adjusted every
+    {policy.interval_seconds.with_commas()} s past a threshold of {policy.threshold_percent}%.</p>
+    """
+}
+
+fn samples(state: State, name: Str, cursors: Cursors) -> Html {
+  newest_first = state.samples.all().under(name).reversed()
+  page = newest_first.page(cursors.samples, rows_per_page, (_, sample) => sample_row(sample))
+  if page.items.is_empty() { return "<p>No samples yet.</p>" }
+
+  links = page_links("samples", cursors.samples, page.next, start => {
+    Cursors { ..cursors, samples: start }
+  })
+
+  """
+    <table>
+    <tr><th>Time (UTC)</th><th class="number">Traffic (kbit/s)</th><th class="number">Reserved</th><th></th></tr>
+    {page.items}
+    </table>
+    <nav>{links}</nav>
+    """
+}
+
+fn sample_row(sample: Sample) -> Html {
+  cells: Html = "<td>{timestamp(sample.at)}</td>{number_cells([sample.kbps, sample.reserved_kbps])}"
+  if sample.kbps > sample.reserved_kbps {
+    "<tr class='over'>{cells}<td>over</td></tr>"
+  } else {
+    "<tr>{cells}<td></td></tr>"
+  }
+}
+
+fn resizes(state: State, name: Str, cursors: Cursors) -> Html {
+  newest_first = state.resizes.all().under(name).reversed()
+  page = newest_first.page(cursors.resizes, rows_per_page, (_, resize) => resize_row(resize))
+  if page.items.is_empty() { return "<p>No resizes yet.</p>" }
+
+  links = page_links("resizes", cursors.resizes, page.next, start => {
+    Cursors { ..cursors, resizes: start }
+  })
+
+  """
+    <table>
+    <tr><th>Time (UTC)</th><th class="number">Old (kbit/s)</th><th class="number">New</th>
+    <th class="number">Peak</th><th>Reason</th></tr>
+    {page.items}
+    </table>
+    <nav>{links}</nav>
+    """
+}
+
+fn resize_row(resize: Resize) -> Html {
+  numbers = number_cells([resize.old_kbps, resize.new_kbps, resize.peak_kbps])
+  "<tr><td>{timestamp(resize.at)}</td>{numbers}<td>{resize.reason.name}</td></tr>"
+}
+
+// The links below one table. `starting_at` moves that table's cursor, and keeps the other's.
+fn page_links(noun: Str, current: Str, next: Text?, starting_at: fn(Str) -> Cursors) -> List<Html> {
+  var links = List<Html>()
+  if not current.is_empty() { links.push(link(starting_at(""), "Newest {noun}")) }
+  if next is some(older) { links.push(link(starting_at(older), "Older {noun}")) }
+  links
+}
+
+fn link(to: Cursors, label: Str) -> Html {
+  "<a href='?samples={to.samples}&amp;resizes={to.resizes}'>{label}</a>"
+}
+
+fn timestamp(at: Moment) -> Html {
+  "<time>{time.date(at)} {time.time_of_day(at.round_down(1s))}</time>"
+}
