@@ -17,13 +17,16 @@ fn show(_: SignedIn<Text>, request: Request, name: Name, cursors: Cursors) -> Re
   layout.for_operator(name, content)
 }
 
+// live.js replaces each section that has an id.
 fn history(state: State, name: Str, cursors: Cursors) -> Html {
   """
+    <p id="connection" role="status">Not live yet</p>
     <section id="summary">{summary(state.tunnel(name))}</section>
     <div class="history">
     <section id="samples"><h2>Samples</h2>{samples(state, name, cursors)}</section>
     <section id="resizes"><h2>Resizes</h2>{resizes(state, name, cursors)}</section>
     </div>
+    <script type="module" src="/live.js"></script>
     """
 }
 

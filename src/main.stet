@@ -23,6 +23,7 @@ import ./history_page
 import ./intervals
 import ./layout
 import ./list_page
+import ./live
 import ./routers
 import ./state { database }
 import ./tunnels
@@ -31,6 +32,7 @@ fn add_routes(edit router: http.Router<Text>) {
   accounts.add_routes(edit router)
   list_page.add_routes(edit router)
   history_page.add_routes(edit router)
+  live.add_routes(edit router)
   routers.add_routes(edit router)
   tunnels.add_routes(edit router)
   intervals.add_job(edit router)

@@ -1,0 +1,62 @@
+// Runs on a tunnel's page. See live.stet.
+const connection = document.getElementById("connection");
+let events = null;
+let isStale = false;
+let isRefreshing = false;
+
+// Changes that arrive during a refresh share the next one.
+async function refresh() {
+  isStale = true;
+  if (isRefreshing) return;
+  isRefreshing = true;
+  while (isStale) {
+    isStale = false;
+    try {
+      await replaceSections();
+      if (events.readyState === EventSource.OPEN) connection.textContent = "Live";
+      await sleep(250);
+    } catch {
+      connection.textContent = "Out of date. Trying again…";
+      isStale = true;
+      await sleep(3000);
+    }
+  }
+  isRefreshing = false;
+}
+
+async function replaceSections() {
+  const response = await fetch(location.href, { cache: "no-store" });
+  if (response.redirected) return location.reload(); // The session has ended.
+  if (!response.ok) throw new Error(`status ${response.status}`);
+
+  const fresh = new DOMParser().parseFromString(await response.text(), "text/html");
+  for (const section of document.querySelectorAll("section[id]")) {
+    const replacement = fresh.getElementById(section.id);
+    if (!section.isEqualNode(replacement)) section.replaceWith(replacement);
+  }
+}
+
+function sleep(ms) {
+  return new Promise((resolve) => setTimeout(resolve, ms));
+}
+
+// A browser allows only a few connections to a site, so a hidden tab gives its own up.
+function connect() {
+  events?.close();
+  if (document.hidden) return;
+
+  events = new EventSource(`/api${location.pathname}/events`);
+  events.addEventListener("changed", refresh);
+  events.addEventListener("error", () => {
+    connection.textContent = "Out of date. Trying again…";
+
+    // The browser reconnects by itself, unless the server refused it.
+    if (events.readyState === EventSource.CLOSED) {
+      refresh();
+      setTimeout(connect, 3000);
+    }
+  });
+}
+
+document.addEventListener("visibilitychange", connect);
+connect();
