@@ -1,7 +1,9 @@
-// Operators' accounts. Nobody signs up, and the first operator comes from the settings.
+// Operators' accounts. Nobody signs up. The admin comes from the settings, and adds the others.
 import error
-import server/http { Anyone, NoLimit, Request, Response, SignedIn }
-import server/members
+import json { Json }
+import server/account
+import server/http { Anyone, Created, NoLimit, Reply, Request, Response, SignedIn, Staff }
+import server/members { Member }
 import server/verbs { Verbs }
 import ./layout
 import ./state { database }
@@ -9,14 +11,20 @@ import ./state { database }
 // Sessions are kept in cookies, since operators use a browser.
 pub const options: members.Options = members.Options { token_transport: :cookie }
 
+pub const admin_role = 1
+
 pub fn add_routes(edit router: http.Router<Text>) {
   router.read("GET /login", (_: Anyone) => login_page(200, ""))
   router.write("POST /logout", log_out)
+  router.read("GET /api/operators", list_operators)
+  router.write("DELETE /api/operators/:id", remove_operator)
 
   // These hash a password, so they get a longer time limit.
   router.with(members.slow, group => {
     group.write("POST /login", log_in_by_form)
     group.write("POST /api/login", log_in)
+    group.write("POST /api/password", change_password)
+    group.write("POST /api/operators", add_operator)
   })
 }
 
@@ -54,4 +62,40 @@ fn log_in_by_form(_: Anyone<NoLimit>, request: Request) -> Response {
 
 fn log_out(caller: SignedIn<Text>, request: Request) -> Response {
   members.log_out(request, caller, database, http.redirect("/login"))
+}
+
+data NewPassword is Json { old_password: account.Password, password: account.Password }
+
+fn change_password(caller: SignedIn<Text>, request: Request, new: NewPassword) -> Response {
+  members.new_password(
+    request,
+    caller,
+    new.old_password,
+    new.password,
+    database,
+    (_, _) => http.empty(204),
+  )
+}
+
+data Operators is Json { operators: List<Member> }
+
+fn list_operators(_: Staff<Text>) -> Operators {
+  Operators { operators: database.members().list().items }
+}
+
+data NewOperator is Json { name: Text, password: Text }
+
+fn add_operator(admin: Staff<Text>, request: Request, new: NewOperator) -> Response {
+  hash = members.hash_password(new.password, database)
+  database.write(request, admin, (_, tx) => {
+    Created(members.add_account(edit tx, new.name, hash, database).to_member()).respond()
+  })
+}
+
+// The routers' keys that they made go on working, or removing someone would stop the samples.
+fn remove_operator(admin: Staff<Text>, request: Request, id: Str) -> Response {
+  database.write(request, admin, (_, tx) => {
+    members.remove_account(edit tx, id, members.as_staff(admin), database)
+    http.empty(204)
+  })
 }

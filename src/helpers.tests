@@ -22,6 +22,11 @@ pub fn log_in(name: Str) -> TestClient {
     .with_login(anonymous().post("/api/login", "name={name}&password={name}+password", :form))
 }
 
+pub fn post_operator(admin: TestClient, name: Str) -> Reply {
+  body = json.object().put("name", name).put("password", "{name} password")
+  admin.post("/api/operators", body.finish())
+}
+
 pub fn post_tunnel(operator: TestClient, name: Str, router: Str, policy: Policy = usual) -> Reply {
   body = json.object().put("name", name).put("router", router).put("policy", policy)
   operator.post("/api/tunnels", body.finish())
