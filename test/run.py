@@ -1,0 +1,125 @@
+#!/usr/bin/env python3
+# Runs the built server, for what a simulation can't show: real sockets, files and time, and a long
+# history. SAMPLES sets how many samples it posts under load.
+import http.client
+import json
+import os
+import subprocess
+import time
+from concurrent.futures import ThreadPoolExecutor
+
+SAMPLES = int(os.environ.get("SAMPLES", 2000))
+ROUTERS = 16
+LARGEST_KBPS = 10**12
+
+
+class Client:
+    def __init__(self, headers):
+        self.headers = {"content-type": "application/json", **headers}
+        self.connection = http.client.HTTPConnection("127.0.0.1", int(os.environ["PORT"]), timeout=60)
+
+    def send(self, path, body=None):
+        method, text = ("GET", None) if body is None else ("POST", json.dumps(body))
+        self.connection.request(method, path, text, self.headers)
+        reply = self.connection.getresponse()
+        assert reply.status < 300, (path, reply.status, reply.read())
+        return reply
+
+    def json(self, path, body=None):
+        return json.load(self.send(path, body))
+
+    def oldest_first(self, path):
+        items, cursor = [], ""
+        while cursor is not None:
+            page = self.json(f"{path}?limit=1000&from={cursor}")
+            items += page["items"]
+            cursor = page["next"]
+        return items[::-1]
+
+
+def start():
+    settings = {**os.environ, "ADMIN_NAME": "admin", "ADMIN_PASSWORD": "a long password"}
+    with open("server.log", "a") as log:
+        server = subprocess.Popen([os.environ["PROGRAM"]], env=settings, stdout=subprocess.PIPE, stderr=log)
+    assert server.stdout.readline().startswith(b"ready"), open("server.log").read()
+    return server
+
+
+def log_in():
+    reply = Client({}).send("/api/login", {"name": "admin", "password": "a long password"})
+    return {"cookie": reply.getheader("set-cookie").split(";")[0]}
+
+
+def add_tunnel(operator, name, interval_seconds, overflow_samples):
+    policy = {
+        "min_kbps": 0,
+        "max_kbps": LARGEST_KBPS,
+        "step_kbps": 100,
+        "threshold_percent": 10,
+        "interval_seconds": interval_seconds,
+        "overflow_samples": overflow_samples,
+    }
+    operator.json("/api/tunnels", {"name": name, "router": "r", "policy": policy})
+
+
+def check_live_resize(session, key):
+    operator = Client(session)
+    add_tunnel(operator, "live", interval_seconds=1, overflow_samples=3)
+    events = Client(session).send("/api/tunnels/live/events")
+    Client(key).json("/api/tunnels/live/samples", {"kbps": LARGEST_KBPS - 1})
+
+    deadline = time.monotonic() + 60
+    for line in events:
+        assert time.monotonic() < deadline, "no event followed the resize"
+        if line.startswith(b"event:") and b"<td>threshold</td>" in operator.send("/tunnels/live").read():
+            assert operator.json("/api/tunnels/live")["reserved_kbps"] == LARGEST_KBPS
+            return
+    raise AssertionError("the stream ended")
+
+
+def post_load(key):
+    def post_share(first):
+        router = Client(key)
+        for n in range(first, SAMPLES, ROUTERS):
+            router.json("/api/tunnels/busy/samples", {"kbps": n * 50})
+
+    with ThreadPoolExecutor(ROUTERS) as pool:
+        list(pool.map(post_share, range(ROUTERS)))
+
+
+def check_history(operator):
+    samples = operator.oldest_first("/api/tunnels/busy/samples")
+    assert sorted(sample["kbps"] for sample in samples) == [n * 50 for n in range(SAMPLES)]
+
+    # Work the resizes out again from the samples, in the order in which they were saved.
+    reserved, run, expected = 0, [], []
+    for sample in samples:
+        assert sample["reserved_kbps"] == reserved
+        run = run + [sample["kbps"]] if sample["kbps"] > reserved else []
+        if len(run) == 2:
+            size = (max(run) + 99) // 100 * 100
+            expected.append((reserved, size, sample["at"], "overflow"))
+            reserved, run = size, []
+
+    resizes = operator.oldest_first("/api/tunnels/busy/resizes")
+    assert expected and expected == [(r["old_kbps"], r["new_kbps"], r["at"], r["reason"]) for r in resizes]
+    assert b"Older samples" in operator.send("/tunnels/busy").read()
+
+
+server = start()
+try:
+    session = log_in()
+    key = {"authorization": "Bearer " + Client(session).json("/api/routers/r/keys", {})["key"]}
+    check_live_resize(session, key)
+
+    add_tunnel(Client(session), "busy", interval_seconds=366 * 86400, overflow_samples=2)
+    post_load(key)
+    server.kill()
+    server.wait()
+    server = start()
+    check_history(Client(session))
+
+    server.terminate()
+    assert server.wait(30) == 0
+finally:
+    server.kill()
