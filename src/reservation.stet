@@ -31,6 +31,8 @@ pub type Reservation {
 pub Reservation is store.Row, Equal
 
 pub fn Reservation.new(policy: Policy, now: Moment) -> Reservation {
+  claim result.policy == policy and result.interval is none and result.overflow.length == 0
+
   Reservation { policy, kbps: policy.lowest(), intervals_from: now }
 }
 
@@ -64,6 +66,9 @@ pub fn Reservation.end_interval(edit self, now: Moment) -> Resize? {
 
   claim reports(result, old self, self, now)
   claim if result is none { @overflow == old @overflow } else { @overflow.length == 0 }
+
+  // Bandwidth that the interval's traffic used is never taken away.
+  claim if (old @interval) is some(ended) { @kbps >= min(old @kbps, ended.peak_kbps) }
 
   if not @is_interval_over(now) { return none }
   ended = try @interval.take()
