@@ -24,3 +24,6 @@
 - A tunnel at its highest allowed reservation can't grow, so an overflow records nothing, and its count keeps rising.
 - An interval that ends while the server is down is acted on when it's back, and the resize has that later time.
 - New settings keep the overflow count and the interval's samples so far. If the interval's length changes, it runs for the new length from then, and later intervals follow on from it.
+- Tunnels can't be deleted or renamed, and history is kept for good.
+- Every operator may manage every tunnel and router. A router's keys work until they're revoked, even if the operator who made them is removed.
+- A router that posts for another's tunnel gets 404, as if there were no such tunnel.

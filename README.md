@@ -1,3 +1,58 @@
 # Tunnel Auto-Bandwidth Console
 
-An HTTP service that keeps each tunnel's bandwidth reservation in line with its traffic. SPEC.md describes it, and NOTES.md has its rules.
+An HTTP service that keeps each tunnel's bandwidth reservation in line with its traffic. Routers post samples. At the end of each interval, the reservation moves to the interval's highest sample, rounded up to the tunnel's step, if that's a change of more than the threshold. A run of samples above the reservation resizes it at once. Operators browse each tunnel's samples and resizes on a page that updates live. NOTES.md has the finer rules.
+
+## Running it
+
+    stet build
+    ADMIN_NAME=admin ADMIN_PASSWORD='a long password' tmp/main
+
+It listens on `HOST` and `PORT` (127.0.0.1:8080), and keeps its data in `DATA` (data/). The admin is created at the first start. To serve other machines, put it behind a proxy that does TLS, and set `STET_BEHIND_PROXY=https` and `HOSTS` to its name.
+
+Log in, create a tunnel, make a key for its router, and post three samples:
+
+    curl 127.0.0.1:8080/api/login -c tmp/cookies --json '{"name": "admin", "password": "a long password"}'
+    curl 127.0.0.1:8080/api/tunnels -b tmp/cookies --json '{"name": "ams-fra", "router": "ams1", "policy": {
+      "min_kbps": 1000, "max_kbps": 100000, "step_kbps": 500,
+      "threshold_percent": 10, "interval_seconds": 300, "overflow_samples": 3}}'
+    KEY=$(curl -s 127.0.0.1:8080/api/routers/ams1/keys -b tmp/cookies --json '{}' | sed 's/.*"key":"\([^"]*\)".*/\1/')
+    for kbps in 4200 5100 4800; do
+      curl 127.0.0.1:8080/api/tunnels/ams-fra/samples -H "Authorization: Bearer $KEY" --json "{\"kbps\": $kbps}"
+    done
+
+The third reply is `{"number":3,"reserved_kbps":5500}`. Open http://127.0.0.1:8080 to see the history.
+
+## The API
+
+| Route | Who | What it does |
+|-|-|-|
+| `POST /api/tunnels/:name/samples` | The tunnel's router | Takes `kbps`, and replies with the reservation. Send an `Idempotency-Key` header, so that a retry isn't counted twice |
+| `POST /api/login` | Anyone | Takes `name` and `password`, and sets a cookie |
+| `GET`, `POST /api/tunnels` | Operators | Lists the tunnels, or creates one |
+| `GET`, `PUT /api/tunnels/:name` | Operators | Shows a tunnel, or replaces its `router` and `policy` |
+| `GET /api/tunnels/:name/samples`, `/resizes` | Operators | Lists its history, newest first |
+| `GET /api/tunnels/:name/events` | Operators | Sends a server-sent event, `changed`, when the tunnel changes |
+| `GET`, `POST /api/routers/:name/keys` | Operators | Lists a router's keys, or makes one, which is shown only once. Takes an optional `label`, and needs `password` ten minutes after logging in |
+| `DELETE /api/routers/:name/keys/:id` | Operators | Revokes a key |
+| `POST /api/password` | Operators | Takes `old_password` and `password` |
+| `GET`, `POST /api/operators` | The admin | Lists the operators, or adds one from `name` and `password` |
+| `DELETE /api/operators/:id` | The admin | Removes an operator |
+
+Lists of tunnels and history take `limit` (100, and at most 1,000) and `from`, which is the previous page's `next`. All numbers are whole. Bandwidth goes up to 10^12 kbit/s, a threshold to 10,000%, an interval to 366 days, and a run to 10^9 samples.
+
+## What's proved, and what's tested
+
+Proved, assuming that the store's library works as documented:
+- A reservation is always within its tunnel's limits, and a multiple of its step.
+- An interval that has ended resizes the tunnel exactly when the change is past the threshold. A sample resizes it exactly when it completes an overflow run and there's room to grow. New settings never resize it.
+- The new size is the smallest allowed one that carries the highest sample, or else the largest allowed. An overflow never shrinks a reservation, and an interval never shrinks one below its highest sample.
+- The overflow count resets at each resize and at each sample that doesn't exceed the reservation, and rises by one at any other sample.
+- A saved reservation never changes without a record. Each record has the time of its save, and starts from the size where the one before ended, so none is repeated. History is never edited or removed. These are also checked at every save.
+
+Only tested:
+- When each interval ends, that a job acts on it then, and that each sample and each decided resize, with its reason, is saved as it was. The resizes are compared with a slow model of the spec.
+- That crashes, a failing disk, races and retries lose or repeat no sample or resize.
+- Who may use each route, and that a router can post only for its own tunnels.
+- The API's replies, the pages and their event stream.
+
+Not tested: src/live.js, the script that redraws an open page at each event, hasn't been run in a browser.
