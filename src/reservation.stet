@@ -32,6 +32,7 @@ pub Reservation is store.Row, Equal
 
 pub fn Reservation.new(policy: Policy, now: Moment) -> Reservation {
   claim result.policy == policy and result.interval is none and result.overflow.length == 0
+  claim result.kbps == policy.lowest() and result.intervals_from == now
 
   Reservation { policy, kbps: policy.lowest(), intervals_from: now }
 }
@@ -81,6 +82,7 @@ pub fn Reservation.add_sample(edit self, kbps: Kbps, now: Moment) -> Resize? {
   proved require not @is_interval_over(now)
   claim @policy == old @policy and @intervals_from == old @intervals_from
   claim @interval?.peak_kbps == max(kbps, (old @interval)?.peak_kbps else 0)
+  claim @ends_on_schedule(now)
   claim reports(result, old self, self, now)
 
   // It resizes just when this sample completes a run, and the limits leave room to grow.
@@ -102,6 +104,11 @@ pub fn Reservation.add_sample(edit self, kbps: Kbps, now: Moment) -> Resize? {
 
   // Traffic that's too high never takes bandwidth away.
   claim @kbps >= old @kbps
+
+  // More samples never move the end of an interval that's on schedule.
+  claim if (old self).ends_on_schedule(now) and (old @interval) is some(open) and is_in_era(now) {
+    @interval?.ends_at == open.ends_at
+  }
 
   // The end is worked out again each time, so that a clock that was set back can't leave it far in
   // the future.
@@ -127,6 +134,13 @@ pub fn Reservation.set_policy(edit self, policy: Policy, now: Moment) -> Bool {
   claim if result { @policy == policy } else { self == old self }
   claim @kbps == old @kbps and @overflow == old @overflow
   claim @interval?.peak_kbps == (old @interval)?.peak_kbps
+
+  // A new length runs in full from now. Other settings leave the schedule alone.
+  claim if @policy.interval_seconds == (old @policy).interval_seconds {
+    @intervals_from == old @intervals_from and @interval == old @interval
+  } else {
+    @intervals_from == now and @ends_on_schedule(now)
+  }
 
   if not policy.allows(@kbps) { return false }
   is_new_length = policy.interval_seconds != @policy.interval_seconds
@@ -158,3 +172,16 @@ spec fn reports(returned: Resize?, before: Reservation, after: Reservation, now:
     after.kbps == before.kbps
   }
 }
+
+// Whether the open interval, if there is one, ends at the first time after `now` that's a whole
+// number of intervals from `intervals_from`.
+spec fn Reservation.ends_on_schedule(self, now: Moment) -> Bool {
+  if not is_in_era(now) { return true }
+  open = @interval else return true
+  end = open.ends_at.micros()
+  length = @policy.interval_seconds * 1_000_000
+  now.micros() < end <= now.micros() + length and (end - @intervals_from.micros()) % length == 0
+}
+
+// Within 9,000 years of 1970. At twice that, a Moment's arithmetic is clamped.
+spec fn is_in_era(time: Moment) -> Bool { -(1 << 58) <= time.micros() <= 1 << 58 }

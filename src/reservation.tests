@@ -12,6 +12,8 @@ fn Reservation.add_samples(edit self, samples: [Kbps], now: Moment) {
 
 // A reservation of this size, whose next interval runs from second 0 to second 60.
 fn reserved(kbps: Kbps, policy: Policy = usual) -> Reservation {
+  require policy.allows(kbps)
+
   Reservation { policy, kbps, intervals_from: second(0) }
 }
 
