@@ -124,6 +124,25 @@ pub State is saved_state.Stored {
     kept_only_added = tx.keeps_rule("history is never rewritten", only_added)
     proved require kept_only_added
 
+    // A tunnel's samples are numbered from 1 to its count, with no gaps. It takes one at a time.
+    all_counted = samples.all_changes(before.samples, ((name, number), _, row) => {
+      row?.at == tx.now
+        and before.tunnels.get(name)?.sample_count == number - 1
+        and tunnels.get(name)?.sample_count == number
+    })
+
+    kept_all_counted =
+      tx.keeps_rule("each sample is its tunnel's next, and is counted", all_counted)
+    proved require kept_all_counted
+
+    all_saved = tunnels.all_changes(before.tunnels, (name, old_tunnel, tunnel) => {
+      (old_count, count) = (old_tunnel?.sample_count else 0, tunnel?.sample_count else 0)
+      count == old_count or (count == old_count + 1 and samples.has((name, count)))
+    })
+
+    kept_all_saved = tx.keeps_rule("a tunnel counts only saved samples", all_saved)
+    proved require kept_all_saved
+
     // One change can resize twice, when a sample ends an interval and then overflows. So these two
     // rules make the new records a chain from the old reservation to the new one.
     all_recorded = tunnels.all_changes(before.tunnels, (name, old_tunnel, tunnel) => {

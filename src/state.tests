@@ -22,9 +22,11 @@ fn broken_rule(make_edit: fn(edit State) fails error.Error) -> Text {
   if tx.broken_rule is some(rule) { "{rule}" } else { "" }
 }
 
-// Resizes "t" from 500 to 900, and records it as `forge` leaves it.
+// Resizes "t" from 500 to 900 for a sample, and records it as `forge` leaves it.
 fn State.forge_resize(edit self, forge: fn(edit Resize?)) {
   var tunnel = @tunnel("t")
+  tunnel.sample_count = 2
+  @samples.insert(("t", 2), Sample { at: later, kbps: 900, reserved_kbps: 500 })
   _ = tunnel.reservation.end_interval(later)
   var resize = tunnel.reservation.add_sample(900, later)
   forge(edit resize)
@@ -38,6 +40,24 @@ test "a tunnel and its history stay" {
   rewritten = "history is never rewritten"
   expect broken_rule(state => state.samples.remove(("t", 1))) == rewritten
   expect broken_rule(state => state.resizes.put(("t", 1), real)) == rewritten
+}
+
+test "a tunnel's count matches its saved samples" {
+  expect broken_rule(state => state.add_sample("t", "r", 300, later)) == ""
+
+  uncounted = "each sample is its tunnel's next, and is counted"
+  for key in [("t", 0), ("t", 2), ("t", 3), ("unknown", 1)] {
+    sample = Sample { at: later, kbps: 300, reserved_kbps: 500 }
+    expect broken_rule(state => state.samples.insert(key, sample)) == uncounted
+  }
+
+  expect broken_rule(state => state.add_sample("t", "r", 300, start)) == uncounted
+
+  for count in [0, 2, 3] {
+    expect broken_rule(state => {
+      _ = state.tunnels.update("t", tunnel => tunnel.sample_count = Size(count))
+    }) == "a tunnel counts only saved samples"
+  }
 }
 
 test "a resize needs a true record" {
