@@ -168,7 +168,53 @@ pub State is saved_state.Stored {
 
     kept_all_real = tx.keeps_rule("each record is of a resize that has just happened", all_real)
     proved require kept_all_real
+
+    // These two carry the claims of `Reservation`'s methods over to what's saved.
+    all_start_afresh = tunnels.all_changes(before.tunnels, (_, old_tunnel, tunnel) => {
+      match (old_tunnel, tunnel) {
+        (none, some(new)) => new.reservation == Reservation(new.reservation.policy, tx.now)
+        else => true
+      }
+    })
+
+    kept_all_start_afresh = tx.keeps_rule("a new tunnel starts afresh", all_start_afresh)
+    proved require kept_all_start_afresh
+
+    all_caused = tunnels.all_changes(before.tunnels, (name, old_tunnel, tunnel) => {
+      match (old_tunnel, tunnel) {
+        (some(was), some(changed)) => after.explains(name, was, changed, tx.now)
+        else => true
+      }
+    })
+
+    kept_all_caused =
+      tx.keeps_rule("only time, a sample or new settings change a reservation", all_caused)
+    proved require kept_all_caused
   }
+}
+
+// Whether the history accounts for all that has changed in a tunnel. This replays the change on the
+// tunnel as it `was`: its interval ends if that's due, and then it takes the sample that was saved,
+// or else its new settings. That has to give the same reservation, and just the same resizes.
+fn State.explains(self, name: Str, was: Tunnel, changed: Tunnel, now: Moment) -> Bool {
+  var replayed = copy was.reservation, resize_count: Int = was.resize_count
+  if replayed.end_interval(now) is some(resize) {
+    resize_count += 1
+    if @resizes.get((name, resize_count)) != resize { return false }
+  }
+
+  if changed.sample_count == was.sample_count {
+    if not replayed.set_policy(changed.reservation.policy, now) { return false }
+  } else {
+    sample = @samples.get((name, changed.sample_count)) else return false
+    if sample.reserved_kbps != replayed.kbps { return false }
+    if replayed.add_sample(sample.kbps, now) is some(resize) {
+      resize_count += 1
+      if @resizes.get((name, resize_count)) != resize { return false }
+    }
+  }
+
+  replayed == changed.reservation and resize_count == changed.resize_count
 }
 
 // What the records say that a tunnel reserved after this many resizes, given what it `was` when the

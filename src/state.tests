@@ -15,7 +15,10 @@ fn resized_once() -> State {
 
 // Returns the rule that this edit breaks, or "" if it's allowed.
 fn broken_rule(make_edit: fn(edit State) fails error.Error) -> Text {
-  before = resized_once()
+  rule_broken_from(resized_once(), make_edit)
+}
+
+fn rule_broken_from(before: State, make_edit: fn(edit State) fails error.Error) -> Text {
   var after = copy before, tx = saved_state.fake_tx("", later)
   make_edit(edit after)
   saved_state.run_rules(before, after, edit tx)
@@ -81,6 +84,102 @@ test "a record needs a resize of its own" {
     state.forge_resize(_ => {})
     state.save("t", state.tunnel("t"), real)
   }) == unreal
+}
+
+const uncaused = "only time, a sample or new settings change a reservation"
+
+test "a record has its resize's own reason and peak" {
+  for forged in [Resize { ..real, reason: :threshold }, Resize { ..real, peak_kbps: 850 }] {
+    expect broken_rule(state => state.forge_resize(resize => resize = forged)) == uncaused
+  }
+}
+
+// The tunnel "t" at 100, in an interval that has peaked at 900, and two samples into a run of
+// three.
+fn almost_overflowing() -> State {
+  var state = State {}
+  state.add_tunnel("t", "r", usual, later)
+  for kbps in [900, 0, 500, 200] { state.add_sample("t", "r", Kbps(kbps), later) }
+  state
+}
+
+// Gives "t" a reservation that's been made with this history, in place of its own.
+fn State.swap_reservation(edit self, created: Moment, samples: [Kbps]) {
+  var tunnel = @tunnel("t")
+  tunnel.reservation = Reservation(usual, created)
+  for kbps in samples { _ = tunnel.reservation.add_sample(kbps, later) }
+  @tunnels.put("t", tunnel)
+}
+
+test "a fresh reservation is no resize, even with a record to match" {
+  reason = each(reservation.Reason.all)
+  expect broken_rule(state => {
+    var tunnel = state.tunnel("t")
+    tunnel.reservation = Reservation(tunnel.reservation.policy, later)
+    state.save("t", tunnel, Resize {
+      at: later,
+      old_kbps: 500,
+      new_kbps: 100,
+      reason,
+      peak_kbps: 0,
+    })
+  }) == uncaused
+}
+
+test "nothing else may touch the overflow run, the interval's peak or its schedule" {
+  before = almost_overflowing()
+  expect rule_broken_from(before, state => state.swap_reservation(later, [900, 0, 500, 200])) == ""
+
+  // In turn, these clear the run, shorten it, lower its peak, and lower the interval's.
+  forgeries: List<List<Kbps>> = [[900, 0], [900, 0, 500], [900, 0, 200, 200], [500, 200]]
+  for samples in forgeries {
+    expect rule_broken_from(before, state => state.swap_reservation(later, samples)) == uncaused
+  }
+
+  expect rule_broken_from(before, state => state.swap_reservation(later - 1s, [900, 0, 500, 200]))
+    == uncaused
+}
+
+test "an interval can't be ended early" {
+  expect rule_broken_from(almost_overflowing(), state => {
+    var tunnel = state.tunnel("t")
+    resize = tunnel.reservation.end_interval(later + 1m)
+    state.save("t", tunnel, resize.map(early => Resize { ..early, at: later }))
+  }) == uncaused
+}
+
+// Saves `sample` for "t", whose reservation is given `kbps` instead, or no sample at all.
+fn State.forge_sample(edit self, sample: Sample?, kbps: Kbps?) {
+  var tunnel = @tunnel("t")
+  if sample is some(saved) {
+    tunnel.sample_count += 1
+    @samples.insert(("t", tunnel.sample_count), saved)
+  }
+
+  resize = if kbps is some(given) { tunnel.reservation.add_sample(given, later) } else { none }
+  @save("t", tunnel, resize)
+}
+
+test "a saved sample is the one that the reservation was given" {
+  before = almost_overflowing()
+  sample = Sample { at: later, kbps: 700, reserved_kbps: 100 }
+  expect rule_broken_from(before, state => state.forge_sample(sample, 700)) == ""
+
+  expect rule_broken_from(before, state => state.forge_sample(sample, 800)) == uncaused
+  expect rule_broken_from(before, state => state.forge_sample(sample, none)) == uncaused
+  expect rule_broken_from(before, state => state.forge_sample(none, 700)) == uncaused
+  misread = Sample { ..sample, reserved_kbps: 700 }
+  expect rule_broken_from(before, state => state.forge_sample(misread, 700)) == uncaused
+}
+
+test "a new tunnel has no past" {
+  expect broken_rule(state => state.add_tunnel("new", "r", usual, later)) == ""
+
+  stale = "a new tunnel starts afresh"
+  expect broken_rule(state => state.add_tunnel("new", "r", usual, start)) == stale
+  expect broken_rule(state => {
+    state.tunnels.insert("new", Tunnel { router: "r", reservation: state.tunnel("t").reservation })
+  }) == stale
 }
 
 test "a sample can end an interval and then overflow, and both are recorded" {
