@@ -53,6 +53,10 @@ pub fn State.tunnel(self, name: Str) -> Tunnel {
 }
 
 pub fn State.add_tunnel(edit self, name: Name, router: Name, policy: Policy, now: Moment) {
+  claim succeeds == ((old @tunnels).row(name) is none)
+  claim if succeeds { @has_settings(name, router, policy) }
+  claim @tunnels.differs_only_at(old @tunnels, name)
+
   if @tunnels.has(name) {
     fail error.conflict("a tunnel already has that name", code: "taken")
   }
@@ -61,6 +65,11 @@ pub fn State.add_tunnel(edit self, name: Name, router: Name, policy: Policy, now
 }
 
 pub fn State.change_settings(edit self, name: Str, router: Name, policy: Policy, now: Moment) {
+  // They're refused only if they don't allow the size that the tunnel has by now.
+  claim succeeds == (@tunnels.row(name) is some(tunnel) and policy.allows(tunnel.reservation.kbps))
+  claim if succeeds { @has_settings(name, router, policy) }
+  claim @tunnels.differs_only_at(old @tunnels, name)
+
   @end_interval(name, now)
 
   var tunnel = @tunnel(name)
@@ -74,13 +83,29 @@ pub fn State.change_settings(edit self, name: Str, router: Name, policy: Policy,
 
 // Ends the tunnel's interval, if its time has come.
 pub fn State.end_interval(edit self, name: Str, now: Moment) {
+  claim if (old @tunnels).row(name) is some(was) {
+    succeeds
+      and @has_settings(name, was.router, was.reservation.policy)
+      and @tunnels.row(name) is some(tunnel)
+      and not tunnel.reservation.is_interval_over(now)
+  }
+
+  claim @tunnels.differs_only_at(old @tunnels, name)
+
   var tunnel = @tunnel(name)
   resize = tunnel.reservation.end_interval(now)
   @save(name, tunnel, resize)
 }
 
 pub fn State.add_sample(edit self, name: Str, router: Str, kbps: Kbps, now: Moment) {
-  claim if succeeds { (old @tunnels).row(name)?.router == router }
+  claim succeeds == ((old @tunnels).row(name)?.router == router)
+  claim if succeeds and (old @tunnels).row(name) is some(was) {
+    @tunnels.row(name)?.sample_count == was.sample_count + 1
+      and @samples.row((name, was.sample_count + 1))?.kbps == kbps
+      and @has_settings(name, router, was.reservation.policy)
+  }
+
+  claim @tunnels.differs_only_at(old @tunnels, name)
 
   // A router isn't told whether another's tunnel exists.
   if @tunnels.get(name)?.router != router { fail error.not_found("this router has no such tunnel") }
@@ -104,6 +129,12 @@ fn State.save(edit self, name: Str, take tunnel: Tunnel, resize: Resize?) {
   }
 
   @tunnels.put(name, tunnel)
+}
+
+spec fn State.has_settings(self, name: Str, router: Str, policy: Policy) -> Bool {
+  @tunnels.row(name) is some(tunnel)
+    and tunnel.router == router
+    and tunnel.reservation.policy == policy
 }
 
 pub State is saved_state.Stored {
