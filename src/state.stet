@@ -1,4 +1,6 @@
 // The stored data, the only functions that change it, and the rules for every change.
+part history_claims
+
 import error
 import server/saved_state { Tx }
 import server/store
@@ -221,6 +223,12 @@ pub State is saved_state.Stored {
     kept_all_caused =
       tx.keeps_rule("only time, a sample or new settings change a reservation", all_caused)
     proved require kept_all_caused
+
+    // Only the tests that break a rule on purpose skip these. package.stet lets no route do so.
+    if not tx.skips_proof {
+      proved require if before.is_valid() { after.is_valid() }
+      proved require if before.is_valid() { after.has_causes(before, tx.now) }
+    }
   }
 }
 
