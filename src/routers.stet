@@ -8,7 +8,7 @@ import server/http { Created, Reply, Request, Response, SignedIn }
 import server/members
 import server/verbs { Verbs }
 import ./policy { Kbps }
-import ./state { database, Name }
+import ./state { database, Name, State }
 
 pub fn add_routes(edit router: http.Router<Text>) {
   router.with(members.slow, group => group.write("POST /api/routers/:name/keys", create_key))
@@ -55,6 +55,13 @@ data Receipt is Json { number: Int, reserved_kbps: Kbps }
 
 fn add_sample(caller: SignedIn<Text>, request: Request, name: Name, new: NewSample) -> Response {
   database.write(request, caller, (state, tx) => {
+    claim before State.add_sample(_, tunnel_name, router, kbps, _) {
+      last api_keys.team_of returned team
+        and team == router
+        and tunnel_name == name
+        and kbps == new.kbps
+    }
+
     router = api_keys.team_of(tx.members, caller) else fail error.forbidden()
     state.add_sample(name, router, new.kbps, tx.now)
     tunnel = state.tunnel(name)

@@ -1,4 +1,5 @@
 import server/scenarios { anonymous, count_writes_containing, power_loss, start, wait }
+import server/two_worlds
 import ./helpers {
   add_router, log_in, post_key, post_sample, post_tunnel, usual, with_server, with_tunnel,
 }
@@ -58,6 +59,24 @@ test "only a tunnel's own router can post its samples" with scenarios {
     key_id = admin.get("/api/routers/ams1/keys").text_at("keys.0.id")
     expect admin.delete("/api/routers/ams1/keys/{key_id}").status() == 204
     expect post_sample(ams1, "ams-fra", 1).status() == 401
+  })
+}
+
+test "a router can't tell that another's tunnel exists" with scenarios {
+  // The outsiders would replay the admin's login, password and all, and then be outsiders no more.
+  two_worlds.run(with_server, except: ["POST /login", "POST /api/login"], worlds => {
+    admin = log_in("admin")
+    (ams1, fra1) = (add_router(admin, "ams1"), add_router(admin, "fra1"))
+    _ = post_tunnel(admin, "fra-lon", "fra1")
+    _ = worlds.secretly(owner: admin, outsiders: [fra1, anonymous()], () => {
+      created = post_tunnel(admin, "ams-fra", "ams1")
+      for kbps in [950, 200, 300] { expect post_sample(ams1, "ams-fra", kbps).status() == 201 }
+      created
+    })
+
+    expect post_sample(fra1, "ams-fra", 1).status() == 404
+    expect post_sample(fra1, "ams-fra", -1).status() == 400
+    expect post_sample(fra1, "fra-lon", 1).status() == 201
   })
 }
 

@@ -109,8 +109,12 @@ pub fn State.add_sample(edit self, name: Str, router: Str, kbps: Kbps, now: Mome
 
   claim @tunnels.differs_only_at(old @tunnels, name)
 
-  // A router isn't told whether another's tunnel exists.
-  if @tunnels.get(name)?.router != router { fail error.not_found("this router has no such tunnel") }
+  // A router isn't told whether another's tunnel exists, since the refusal is always the same.
+  claim if (old @tunnels).row(name)?.router != router {
+    fails refusal and identical(refusal, not_its_tunnel())
+  }
+
+  if @tunnels.get(name)?.router != router { fail not_its_tunnel() }
 
   // The job that ends intervals may not have reached this one yet.
   @end_interval(name, now)
@@ -122,6 +126,8 @@ pub fn State.add_sample(edit self, name: Str, router: Str, kbps: Kbps, now: Mome
   resize = tunnel.reservation.add_sample(kbps, now)
   @save(name, tunnel, resize)
 }
+
+fn not_its_tunnel() -> error.Error { error.not_found("this router has no such tunnel") }
 
 // Saves a tunnel after one step, along with the resize that the step made.
 fn State.save(edit self, name: Str, take tunnel: Tunnel, resize: Resize?) {
