@@ -1,4 +1,4 @@
-import server/scenarios { Reply, anonymous }
+import server/scenarios { Reply, anonymous, wait }
 import ./policy { Policy }
 import ./helpers { log_in, post_sample, post_tunnel, usual, with_server, with_tunnel }
 
@@ -62,6 +62,27 @@ test "a tunnel's page shows its samples and resizes, newest first" with scenario
     expect admin.get("/tunnels/unknown").status() == 404
     expect anonymous().get(path).header("location") == "/login"
     expect ams1.get(path).header("location") == "/login"
+  })
+}
+
+test "the pages show when things happened, and where a tunnel stands" with scenarios {
+  with_tunnel(usual, (admin, ams1) => {
+    wait(10s)
+    _ = post_sample(ams1, "ams-fra", 1950)
+    wait(1m)
+    _ = post_sample(ams1, "ams-fra", 2500)
+
+    shown = admin.get("/tunnels/ams-fra").body
+    times = shown.split_text("<time>").list()[1..].map<Text>(rest => rest.cut('<').0)
+    expect times.all(time => time.starts_with("2027-03-01 "))
+
+    // The interval's end comes first, then the two samples, and then the resize.
+    expect times.map<Text>(time => time[11..]) == ["09:02:00", "09:01:10", "09:00:10", "09:01:00"]
+    expect shown.contains("<td>threshold</td>")
+    expect shown.contains("<dd>1 of 3</dd>") and shown.contains("Peak of 2,500 kbit/s")
+
+    listed = admin.get("/").body.replace(" class='number'", "")
+    expect listed.contains("<td>ams1</td><td>2,000</td><td>2</td><td>1</td>")
   })
 }
 
