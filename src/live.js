@@ -25,7 +25,9 @@ async function refresh() {
 }
 
 async function replaceSections() {
-  const response = await fetch(location.href, { cache: "no-store" });
+  // Later changes wait for this refresh, so it mustn't hang.
+  const signal = AbortSignal.timeout(30_000);
+  const response = await fetch(location.href, { cache: "no-store", signal });
   if (response.redirected) return location.reload(); // The session has ended.
   if (!response.ok) throw new Error(`status ${response.status}`);
 

@@ -118,6 +118,14 @@ await check("a-failed-refresh-is-tried-again", async (tab, sample) => {
   await untilLive(tab);
 });
 
+await check("a-refresh-that-gets-no-answer-is-given-up", async (tab, sample) => {
+  tab.fetchPage = (_, { signal }) => new Promise((_, reject) => signal?.addEventListener("abort", reject));
+  await sample(11);
+  await untilShown(tab, "connection", "Out of date");
+  tab.fetchPage = (send) => send();
+  await untilSample(tab, 11);
+});
+
 await check("a-refused-stream-is-opened-again", async (tab, sample) => {
   tab.fetchStream = async () => new Response("busy", { status: 503 });
   tab.setHidden(true);

@@ -101,6 +101,7 @@ export class Tab {
       location: { href, pathname: new URL(href).pathname, reload: () => void (tab.reloads += 1) },
       fetch: (address, options) => tab.fetchPage(() => send(address, options), options),
       setTimeout: (callback, ms) => setTimeout(callback, ms / SPEED),
+      AbortSignal: { timeout: (ms) => AbortSignal.timeout(ms / SPEED) },
       DOMParser: class {
         parseFromString = (text) => new Document(text);
       },
