@@ -12,7 +12,7 @@
 2. A tunnel is resized only when an interval ends past the threshold, or an overflow run reaches its length.
 3. When either of those happens, the reservation follows the traffic: it becomes the smallest allowed one that carries the highest sample, or else the largest allowed.
 4. The overflow count resets at every resize, and at every sample that doesn't exceed the reservation.
-5. Every resize is recorded once, with the old and new values, the time and the reason. History is never rewritten.
+5. Every resize is recorded once, with the old and new values, the time and the reason. Every sample that acts on a reservation is saved once. History is never rewritten.
 6. Only a tunnel's own router can post its samples, and only operators can see its history or change its settings.
 
 ## Other rules
@@ -20,6 +20,7 @@
 - The minimum and maximum needn't be multiples of the step, but some multiple has to lie between them.
 - A new tunnel starts at its lowest allowed reservation, and that isn't a resize.
 - Intervals are counted from when the tunnel was created. A sample belongs to the interval in which it arrives, by the server's clock, and one that arrives just as an interval ends belongs to the next.
+- If the server's clock is set back, the open interval keeps its samples. It ends when the clock reaches its end again, unless a sample arrives first, and then it ends with that sample's interval.
 - An overflow run carries on across an interval's end, unless that resizes the tunnel.
 - A tunnel at its highest allowed reservation can't grow, so an overflow records nothing, and its count keeps rising.
 - An interval that ends while the server is down is acted on when it's back, and the resize has that later time.
@@ -27,3 +28,4 @@
 - Tunnels can't be deleted or renamed, and history is kept for good.
 - Every operator may manage every tunnel and router. A router's keys work until they're revoked, even if the operator who made them is removed.
 - A router that posts for another's tunnel gets 404, as if there were no such tunnel.
+- An open page says when it's out of date, and keeps trying. It waits up to 30 s for each refresh.

@@ -43,16 +43,31 @@ Lists of tunnels and history take `limit` (100, and at most 1,000) and `from`, w
 ## What's proved, and what's tested
 
 Proved, assuming that the store's library works as documented:
-- A reservation is always within its tunnel's limits, and a multiple of its step.
+- A reservation is always within its tunnel's limits, and a multiple of its step. A new tunnel starts at the lowest such size.
 - An interval that has ended resizes the tunnel exactly when the change is past the threshold. A sample resizes it exactly when it completes an overflow run and there's room to grow. New settings never resize it.
 - The new size is the smallest allowed one that carries the highest sample, or else the largest allowed. An overflow never shrinks a reservation, and an interval never shrinks one below its highest sample.
 - The overflow count resets at each resize and at each sample that doesn't exceed the reservation, and rises by one at any other sample.
-- A saved reservation never changes without a record. Each record has the time of its save, and starts from the size where the one before ended, so none is repeated. History is never edited or removed. These are also checked at every save.
+- A sample's interval ends at the next time that's a whole number of intervals from when the tunnel was created, or from when the length was last changed. This is for a clock within 9,000 years of 1970.
+- A sample from the tunnel's own router isn't refused, and is saved with the amount that was posted. A new tunnel is refused only if its name is taken, and a tunnel's new settings only if they don't allow its reservation.
+- Any other router's sample gets the same refusal as one for a tunnel that doesn't exist.
+
+Proved for every route and job, and also checked at every save:
+- Nothing changes a saved reservation, its overflow count, or its interval's peak or end, but an interval that ends, a saved sample or new settings, each as described above.
+- Each resize is recorded once, with its own sizes, reason and peak, and the time of its save. There are no other records.
+- Each saved sample is counted by its tunnel and has acted on its reservation. It has the time of its save, and the size that it was compared with.
+- History is never edited or removed.
+
+Proved of the whole history, starting from an empty store. Nothing checks these as the server runs, or of data that an earlier build saved:
+- A tunnel's samples and resizes are numbered from 1 with no gaps. Each resize starts from the size where the one before ended, and the last ends at the reservation.
+- When an overflow is recorded, a full run of the latest saved samples were all above the old size. When an interval's resize is recorded, that interval has ended, and the change is past the threshold.
+
+The proofs begin once a request has been signed in and read, and end at what's handed to the store. They don't cover a call that panics, or a save that fails.
 
 Only tested:
-- When each interval ends, that a job acts on it then, and that each sample and each decided resize, with its reason, is saved as it was. The resizes are compared with a slow model of the spec.
+- That a job acts on each interval when it ends, that the routes pass on an operator's settings as they were sent, and that the API lists what was saved. The running server is compared with a slow model of the spec, over two tunnels, changes of settings and power failures.
 - That crashes, a failing disk, races and retries lose or repeat no sample or resize.
-- Who may use each route, and that a router can post only for its own tunnels.
-- The API's replies, the pages and their event stream.
+- Who may use each route, which router a key belongs to, and that no other reply tells a router of another's tunnel.
+- The API's other replies, the pages and their event stream.
+- That an open page keeps up, through failed requests, a hidden tab and a restart. test/live_page.sh runs the page's script against the built server, with a stand-in for the browser. It needs Node.js as `nodejs` or `$NODEJS`, and is skipped without it.
 
-Not tested: src/live.js, the script that redraws an open page at each event, hasn't been run in a browser.
+Not tested: the pages and their script haven't been run in a real browser.

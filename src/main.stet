@@ -3,9 +3,9 @@
 // What must never happen, and what stops it:
 // - A reservation is outside its limits, or off its step. `Reservation`'s claims rule that out.
 // - A resize has no cause, or one that's due is skipped. The claims on `Reservation`'s methods say
-//   just when each resizes, and no other module can change one.
-// - A resize isn't recorded, or is recorded twice. `State.rules` refuses that, whichever route or
-//   job tries.
+//   just when each resizes, and `State.rules` lets only those methods change a saved one.
+// - A resize or a sample isn't recorded, or is recorded twice. `State.rules` refuses that,
+//   whichever route or job tries.
 // - A router posts a sample for another's tunnel. `State.add_sample` refuses that, and nothing else
 //   adds one.
 
