@@ -48,8 +48,8 @@ Proved, assuming that the store's library works as documented:
 - The new size is the smallest allowed one that carries the highest sample, or else the largest allowed. An overflow never shrinks a reservation, and an interval never shrinks one below its highest sample.
 - The overflow count resets at each resize and at each sample that doesn't exceed the reservation, and rises by one at any other sample.
 - A sample's interval ends at the next time that's a whole number of intervals from when the tunnel was created, or from when the length was last changed. This is for a clock within 9,000 years of 1970.
-- A sample from the tunnel's own router isn't refused, and is saved with the amount that was posted. A new tunnel is refused only if its name is taken, and a tunnel's new settings only if they don't allow its reservation.
-- Any other router's sample gets the same refusal as one for a tunnel that doesn't exist.
+- The code that changes the data takes every sample from a tunnel's own router, and gives any other router the same refusal as for a tunnel that doesn't exist. It refuses a new tunnel only if the name is taken, and a tunnel's new settings only if they don't allow its reservation. That the routes add no wrong refusals of their own is only tested.
+- A sample's route succeeds only once it has added the amount that was posted, to the tunnel that was named, for the router whose key was used.
 
 Proved for every route and job, and also checked at every save:
 - Nothing changes a saved reservation, its overflow count, or its interval's peak or end, but an interval that ends, a saved sample or new settings, each as described above.
@@ -66,7 +66,7 @@ The proofs begin once a request has been signed in and read, and end at what's h
 Only tested:
 - That a job acts on each interval when it ends, that the routes pass on an operator's settings as they were sent, and that the API lists what was saved. The running server is compared with a slow model of the spec, over two tunnels, changes of settings and power failures.
 - That crashes, a failing disk, races and retries lose or repeat no sample or resize.
-- Who may use each route, which router a key belongs to, and that no other reply tells a router of another's tunnel.
+- Who may use each route, which router a key belongs to, and that no reply tells a router of another's tunnel.
 - The API's other replies, the pages and their event stream.
 - That an open page keeps up, through failed requests, a hidden tab and a restart. test/live_page.sh runs the page's script against the built server, with a stand-in for the browser. It needs Node.js as `nodejs` or `$NODEJS`, and is skipped without it.
 

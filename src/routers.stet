@@ -55,6 +55,7 @@ data Receipt is Json { number: Int, reserved_kbps: Kbps }
 
 fn add_sample(caller: SignedIn<Text>, request: Request, name: Name, new: NewSample) -> Response {
   database.write(request, caller, (state, tx) => {
+    claim if succeeds { State.add_sample returned _ }
     claim before State.add_sample(_, tunnel_name, router, kbps, _) {
       last api_keys.team_of returned team
         and team == router
