@@ -77,6 +77,12 @@ test "a resize needs a true record" {
   }
 }
 
+test "a count of resizes never falls" {
+  expect broken_rule(state => {
+    _ = state.tunnels.update("t", tunnel => tunnel.resize_count = 0)
+  }) == "every resize is recorded"
+}
+
 test "a record needs a resize of its own" {
   unreal = "each record is of a resize that has just happened"
   expect broken_rule(state => state.resizes.insert(("t", 2), real)) == unreal
@@ -145,6 +151,23 @@ test "an interval can't be ended early" {
     var tunnel = state.tunnel("t")
     resize = tunnel.reservation.end_interval(later + 1m)
     state.save("t", tunnel, resize.map(early => Resize { ..early, at: later }))
+  }) == uncaused
+}
+
+test "an interval that has ended can't be passed over" {
+  var before = resized_once()
+  before.add_sample("t", "r", 200, start + 1m)
+  expect rule_broken_from(before, state => state.change_settings("t", "r2", usual, later)) == ""
+  expect rule_broken_from(before, state => {
+    _ = state.tunnels.update("t", tunnel => tunnel.router = "r2")
+  }) == uncaused
+}
+
+test "new settings can't bring a new size with them" {
+  expect broken_rule(state => {
+    var tunnel = state.tunnel("t")
+    tunnel.reservation = Reservation(Policy { ..usual, min_kbps: 900 }, later)
+    state.save("t", tunnel, real)
   }) == uncaused
 }
 
