@@ -18,15 +18,15 @@ class Client:
         self.headers = {"content-type": "application/json", **headers}
         self.connection = http.client.HTTPConnection("127.0.0.1", int(os.environ["PORT"]), timeout=60)
 
-    def send(self, path, body=None):
+    def send(self, path, body=None, headers={}):
         method, text = ("GET", None) if body is None else ("POST", json.dumps(body))
-        self.connection.request(method, path, text, self.headers)
+        self.connection.request(method, path, text, {**self.headers, **headers})
         reply = self.connection.getresponse()
         assert reply.status < 300, (path, reply.status, reply.read())
         return reply
 
-    def json(self, path, body=None):
-        return json.load(self.send(path, body))
+    def json(self, path, body=None, headers={}):
+        return json.load(self.send(path, body, headers))
 
     def oldest_first(self, path):
         items, cursor = [], ""
@@ -106,6 +106,20 @@ def check_history(operator):
     assert b"Older samples" in operator.send("/tunnels/busy").read()
 
 
+# One router posts a sample a minute for each of 75 tunnels, with an Idempotency-Key as README.md says.
+def check_hub_router(session, key):
+    def post_day(name):
+        add_tunnel(Client(session), name, interval_seconds=300, overflow_samples=3)
+        router = Client(key)
+        for minute in [*range(1, 24 * 60 + 1), 1]:  # The last is a retry.
+            retry_key = {"idempotency-key": f"{name}-{minute}"}
+            assert router.json(f"/api/tunnels/{name}/samples", {"kbps": minute}, retry_key)["number"] == minute
+
+    names = [f"spoke-{n}" for n in range(75)]
+    with ThreadPoolExecutor(len(names)) as pool:
+        list(pool.map(post_day, names))
+
+
 server = start()
 try:
     session = log_in()
@@ -118,6 +132,7 @@ try:
     server.wait()
     server = start()
     check_history(Client(session))
+    check_hub_router(session, key)
 
     server.terminate()
     assert server.wait(30) == 0
