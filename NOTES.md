@@ -27,5 +27,6 @@
 - New settings keep the overflow count and the interval's samples so far. If the interval's length changes, it runs for the new length from then, and later intervals follow on from it.
 - Tunnels can't be deleted or renamed, and history is kept for good.
 - Every operator may manage every tunnel and router. A router's keys work until they're revoked, even if the operator who made them is removed.
+- There's no limit on how many samples a router may post.
 - A router that posts for another's tunnel gets 404, as if there were no such tunnel.
 - An open page says when it's out of date, and keeps trying. It waits up to 30 s for each refresh.

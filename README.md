@@ -26,7 +26,7 @@ The third reply is `{"number":3,"reserved_kbps":5500}`. Open http://127.0.0.1:80
 
 | Route | Who | What it does |
 |-|-|-|
-| `POST /api/tunnels/:name/samples` | The tunnel's router | Takes `kbps`, and replies with the reservation. Send an `Idempotency-Key` header, so that a retry isn't counted twice |
+| `POST /api/tunnels/:name/samples` | The tunnel's router | Takes `kbps`, and replies with the reservation. Send a new `Idempotency-Key` header with each sample. A retry that has the same one isn't counted twice, if it comes within a day and uses the same router key |
 | `POST /api/login` | Anyone | Takes `name` and `password`, and sets a cookie |
 | `GET`, `POST /api/tunnels` | Operators | Lists the tunnels, or creates one |
 | `GET`, `PUT /api/tunnels/:name` | Operators | Shows a tunnel, or replaces its `router` and `policy` |

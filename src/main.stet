@@ -55,7 +55,12 @@ fn main() {
 
   // Check the settings first, since opening the data may upgrade it, and that can't be undone.
   http_config.validate(host)
-  store_options = saved_state.Options { members: accounts.options }
+  store_options = saved_state.Options {
+    members: accounts.options,
+    // A router uses one for each sample. They're kept on disk, and only for a day.
+    max_idempotency_keys_per_caller: system.no_limit,
+  }
+
   with saved_state.Store = saved_state_disk.open(database, store_options) {
     members.add_admin_from_env("ADMIN_NAME", "ADMIN_PASSWORD", database, accounts.admin_role)
     cores.each(config.core_count(port), _ => {
