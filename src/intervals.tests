@@ -43,6 +43,19 @@ test "an interval that ends while the server is down is acted on once" with scen
   })
 }
 
+test "a clock that's set back doesn't end an interval twice" with scenarios {
+  with_tunnel(Policy { ..usual, interval_seconds: 300 }, (admin, ams1) => {
+    _ = post_sample(ams1, "ams-fra", 9000)
+    wait(301s)
+    scenarios.move_clock(-70s)
+    _ = post_sample(ams1, "ams-fra", 150)
+    wait(80s)
+    _ = post_sample(ams1, "ams-fra", 8950)
+    wait(10m)
+    expect resizes(admin) == ["100 to 9000: threshold"]
+  })
+}
+
 fn post_once(router: TestClient, key: Int, kbps: Int) -> Reply {
   post_sample(router.with_header("idempotency-key", "sample-{key}"), "ams-fra", kbps)
 }
