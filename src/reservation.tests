@@ -118,3 +118,40 @@ test "only a new length restarts the interval, which keeps its samples" {
   expect reservation.set_policy(Policy { ..usual, interval_seconds: 30 }, second(10))
   expect reservation.interval == Interval { ends_at: second(40), peak_kbps: 500 }
 }
+
+type Seconds = Int where 1 <= it <= 150
+type ClockEvent = sample(Kbps) | pass(Seconds) | set_back(Seconds)
+
+// The two counts are of seconds that have really passed, whatever the clock says.
+test "however the clock is set back, no interval is cut short or put off" (
+  events: List<ClockEvent>,
+) {
+  var reservation = reserved(1000), now = second(0)
+  var since_last_end = 0, since_sample: Int? = none
+  for event in events + [:sample(0), :pass(60)] {
+    match event {
+      :sample(kbps) => {
+        reservation.add_samples([kbps], now)
+        since_sample = 0
+      }
+      :set_back(seconds) => {
+        now -= 1s * seconds
+        since_sample = none
+      }
+      :pass(seconds) => for _ in 0..seconds {
+        now += 1s
+        since_last_end += 1
+        since_sample = since_sample.map(waited => waited + 1)
+
+        was_open = reservation.interval is not none
+        _ = reservation.end_interval(now)
+        if was_open and reservation.interval is none {
+          expect since_last_end >= usual.interval_seconds
+          since_last_end = 0
+        }
+
+        if since_sample == usual.interval_seconds { expect reservation.interval is none }
+      }
+    }
+  }
+}
