@@ -21,6 +21,7 @@
 - A new tunnel starts at its lowest allowed reservation, and that isn't a resize.
 - Intervals are counted from when the tunnel was created. A sample belongs to the interval in which it arrives, by the server's clock, and one that arrives just as an interval ends belongs to the next.
 - If the server's clock is set back, the open interval keeps its samples. It ends when the clock reaches its end again, unless a sample arrives first, and then it ends with that sample's interval.
+- An interval never ends twice. If the clock is set back to before the last one ended, or before the tunnel was created or given its length, the next sample starts a full interval, and later ones follow on from it.
 - An overflow run carries on across an interval's end, unless that resizes the tunnel.
 - A tunnel at its highest allowed reservation can't grow, so an overflow records nothing, and its count keeps rising.
 - An interval that ends while the server is down is acted on when it's back, and the resize has that later time.

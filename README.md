@@ -47,7 +47,7 @@ Proved, assuming that the store's library works as documented:
 - An interval that has ended resizes the tunnel exactly when the change is past the threshold. A sample resizes it exactly when it completes an overflow run and there's room to grow. New settings never resize it.
 - The new size is the smallest allowed one that carries the highest sample, or else the largest allowed. An overflow never shrinks a reservation, and an interval never shrinks one below its highest sample.
 - The overflow count resets at each resize and at each sample that doesn't exceed the reservation, and rises by one at any other sample.
-- A sample's interval ends at the next time that's a whole number of intervals from when the tunnel was created, or from when the length was last changed. This is for a clock within 9,000 years of 1970.
+- A sample's interval ends at the next time that's a whole number of intervals after the last one ended, the tunnel was created, or the length was changed. If the clock has been set back to before that, a full interval starts with the sample. This is for a clock within 9,000 years of 1970.
 - The code that changes the data takes every sample from a tunnel's own router, and gives any other router the same refusal as for a tunnel that doesn't exist. It refuses a new tunnel only if the name is taken, and a tunnel's new settings only if they don't allow its reservation. That the routes add no wrong refusals of their own is only tested.
 - A sample's route succeeds only once it has added the amount that was posted, to the tunnel that was named, for the router whose key was used.
 
@@ -65,6 +65,7 @@ The proofs begin once a request has been signed in and read, and end at what's h
 
 Only tested:
 - That a job acts on each interval when it ends, that the routes pass on an operator's settings as they were sent, and that the API lists what was saved. The running server is compared with a slow model of the spec, over two tunnels, changes of settings and power failures.
+- That intervals end at least a full interval apart, in real time, however the clock is set back.
 - That crashes, a failing disk, races and retries lose or repeat no sample or resize.
 - Who may use each route, which router a key belongs to, and that no reply tells a router of another's tunnel.
 - The API's other replies, the pages and their event stream.

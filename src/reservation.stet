@@ -20,7 +20,7 @@ pub data Run { length: Size = 0, peak_kbps: Kbps = 0 }
 pub type Reservation {
   pub readonly policy: Policy,
   pub readonly kbps: Kbps,
-  pub readonly intervals_from: Moment,      // Intervals follow each other from this time.
+  pub readonly intervals_from: Moment,      // Intervals follow on from here. Earlier ones are over.
   pub readonly interval: Interval? = none,  // Without a sample, there's nothing to do at its end.
   pub readonly overflow: Run = Run {},
 }
@@ -51,9 +51,10 @@ fn Reservation.next_interval_end(self, now: Moment) -> Moment {
 
 // Ends the interval if its time has come, and otherwise does nothing.
 pub fn Reservation.end_interval(edit self, now: Moment) -> Resize? {
-  claim @policy == old @policy and @intervals_from == old @intervals_from
+  claim @policy == old @policy
   claim if (old @interval) is some(ended) and ended.ends_at <= now {
     @interval is none
+      and @intervals_from == ended.ends_at
       and if @policy.is_past_threshold(old @kbps, @policy.target(ended.peak_kbps)) {
         result is some(resize)
           and resize.reason is :threshold
@@ -73,6 +74,7 @@ pub fn Reservation.end_interval(edit self, now: Moment) -> Resize? {
 
   if not @is_interval_over(now) { return none }
   ended = try @interval.take()
+  @intervals_from = ended.ends_at
   if not @policy.is_past_threshold(@kbps, @policy.target(ended.peak_kbps)) { return none }
   @resize_for(ended.peak_kbps, :threshold, now)
 }
@@ -80,7 +82,7 @@ pub fn Reservation.end_interval(edit self, now: Moment) -> Resize? {
 // Call `end_interval` first, so that a sample never counts toward an interval that's over.
 pub fn Reservation.add_sample(edit self, kbps: Kbps, now: Moment) -> Resize? {
   proved require not @is_interval_over(now)
-  claim @policy == old @policy and @intervals_from == old @intervals_from
+  claim @policy == old @policy and @intervals_from == min(now, old @intervals_from)
   claim @interval?.peak_kbps == max(kbps, (old @interval)?.peak_kbps else 0)
   claim @ends_on_schedule(now)
   claim reports(result, old self, self, now)
@@ -110,8 +112,9 @@ pub fn Reservation.add_sample(edit self, kbps: Kbps, now: Moment) -> Resize? {
     @interval?.ends_at == open.ends_at
   }
 
-  // The end is worked out again each time, so that a clock that was set back can't leave it far in
-  // the future.
+  // If the clock was set back into an interval that's over, a whole new one starts now. The end is
+  // worked out again each time, so that such a clock can't leave it far in the future either.
+  @intervals_from = min(now, @intervals_from)
   peak_kbps = max(kbps, @interval?.peak_kbps else 0)
   @interval = Interval { ends_at: @next_interval_end(now), peak_kbps }
 
@@ -173,14 +176,16 @@ spec fn reports(returned: Resize?, before: Reservation, after: Reservation, now:
   }
 }
 
-// Whether the open interval, if there is one, ends at the first time after `now` that's a whole
-// number of intervals from `intervals_from`.
+// Whether the open interval, if there is one, ends at the first time after `now` that's one or more
+// whole intervals after `intervals_from`.
 spec fn Reservation.ends_on_schedule(self, now: Moment) -> Bool {
   if not is_in_era(now) { return true }
   open = @interval else return true
   end = open.ends_at.micros()
   length = @policy.interval_seconds * 1_000_000
-  now.micros() < end <= now.micros() + length and (end - @intervals_from.micros()) % length == 0
+  @intervals_from <= now
+    and now.micros() < end <= now.micros() + length
+    and (end - @intervals_from.micros()) % length == 0
 }
 
 // Within 9,000 years of 1970. At twice that, a Moment's arithmetic is clamped.

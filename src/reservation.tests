@@ -69,7 +69,15 @@ test "a clock that's set back doesn't put off the interval's end" {
   var reservation = reserved(1000)
   reservation.add_samples([500], second(100_000_000))
   reservation.add_samples([300], second(-70))
-  expect reservation.interval == Interval { ends_at: second(-60), peak_kbps: 500 }
+  expect reservation.interval == Interval { ends_at: second(-10), peak_kbps: 500 }
+}
+
+test "a clock that's set back within an interval leaves its end alone" {
+  var reservation = reserved(1000)
+  reservation.add_samples([1000], second(5))
+  reservation.add_samples([500], second(110))
+  reservation.add_samples([300], second(60))
+  expect reservation.interval == Interval { ends_at: second(120), peak_kbps: 500 }
 }
 
 test "a run resizes at once to its own highest sample, whatever the threshold" {
