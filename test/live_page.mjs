@@ -139,6 +139,13 @@ await check("a-refused-stream-is-opened-again", async (tab, sample) => {
   assert.equal(tab.openStreams(), 1);
 });
 
+await check("a-stream-that-goes-silent-is-replaced", async (tab, sample) => {
+  tab.silenceStreams();
+  await sample(11);
+  await untilSample(tab, 11);
+  assert.equal(tab.openStreams(), 1);
+});
+
 await check("a-page-outlasts-a-restart", async (tab, sample) => {
   server.kill("SIGKILL");
   await once(server, "exit");

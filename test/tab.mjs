@@ -46,6 +46,7 @@ class EventSource extends EventTarget {
   static OPEN = 1;
   static CLOSED = 2;
   readyState = EventSource.CONNECTING;
+  isSilenced = false;
   #closing = new AbortController();
 
   close() {
@@ -70,6 +71,7 @@ class EventSource extends EventTarget {
 
     let unread = "";
     for await (const chunk of reply.body.pipeThrough(new TextDecoderStream())) {
+      if (this.isSilenced) continue;
       const events = (unread + chunk).split("\n\n");
       unread = events.pop();
       for (const event of events.filter((lines) => /^data:/m.test(lines))) {
@@ -87,6 +89,11 @@ export class Tab {
   // A test can replace these, to stand between the script and the server.
   fetchPage = (send) => send();
   fetchStream = (send) => send();
+
+  // The streams that are open now lose all that's sent on them, as when a firewall forgets them.
+  silenceStreams() {
+    for (const stream of this.streams) stream.isSilenced = true;
+  }
 
   static async open(href, headers) {
     const tab = new Tab();
