@@ -146,6 +146,45 @@ await check("a-stream-that-goes-silent-is-replaced", async (tab, sample) => {
   assert.equal(tab.openStreams(), 1);
 });
 
+const headers = { "content-type": "text/event-stream" };
+const streamFaults = {
+  "is refused": async () => new Response("busy", { status: 503 }),
+  "can't connect": () => Promise.reject(new TypeError("network error")),
+  "gets no answer": () => new Promise(() => {}),
+  "ends at once": async () => new Response("", { headers }),
+  "opens and says nothing": async () => new Response(new ReadableStream(), { headers }),
+};
+
+const streamLosses = {
+  "goes silent": (tab) => tab.silenceStreams(),
+  "is given up while hidden": (tab) => [true, false].forEach((hidden) => tab.setHidden(hidden)),
+};
+
+await check("however-streams-fail-a-page-says-so-and-recovers", async (_, sample, name) => {
+  const cases = [];
+  for (const [loss, lose] of Object.entries(streamLosses)) {
+    for (const [fault, fetchStream] of Object.entries(streamFaults)) {
+      const tab = await Tab.open(`${site}/tunnels/${name}`, session);
+      await untilLive(tab);
+      tab.fetchStream = fetchStream;
+      lose(tab);
+      cases.push([`a tab whose stream ${loss}, and whose next ${fault},`, tab]);
+    }
+  }
+
+  for (const [what, tab] of cases) {
+    await until(`${what} says so`, () => tab.contents("connection").includes("Out of date"));
+  }
+
+  await sample(11);
+  for (const [, tab] of cases) tab.fetchStream = (send) => send();
+  for (const [what, tab] of cases) {
+    await until(`${what} recovers`, () => tab.contents("connection") === "Live" && tab.contents("samples").includes(">11<"));
+    assert.equal(tab.openStreams(), 1);
+    tab.setHidden(true);
+  }
+});
+
 await check("a-page-outlasts-a-restart", async (tab, sample) => {
   server.kill("SIGKILL");
   await once(server, "exit");
