@@ -30,4 +30,4 @@
 - Every operator may manage every tunnel and router. A router's keys work until they're revoked, even if the operator who made them is removed.
 - There's no limit on how many samples a router may post.
 - A router that posts for another's tunnel gets 404, as if there were no such tunnel.
-- An open page says when it's out of date, and keeps trying. It waits up to 30 s for each refresh.
+- An open page says when it's out of date, and keeps trying. It waits up to 30 s for each refresh. If its connection dies silently, it catches up or says so within a minute.

@@ -69,6 +69,6 @@ Only tested:
 - That crashes, a failing disk, races and retries lose or repeat no sample or resize.
 - Who may use each route, which router a key belongs to, and that no reply tells a router of another's tunnel.
 - The API's other replies, the pages and their event stream.
-- That an open page keeps up, through failed requests, a hidden tab and a restart. test/live_page.sh runs the page's script against the built server, with a stand-in for the browser. It needs Node.js as `nodejs` or `$NODEJS`, and is skipped without it.
+- That an open page keeps up, through failed requests, a connection that dies silently, a hidden tab and a restart. test/live_page.sh runs the page's script against the built server, with a stand-in for the browser. It needs Node.js as `nodejs` or `$NODEJS`, and is skipped without it.
 
 Not tested: the pages and their script haven't been run in a real browser.

@@ -1,6 +1,8 @@
 // Runs on a tunnel's page. See live.stet.
 const connection = document.getElementById("connection");
+const outOfDate = "Out of date. Trying again…";
 let events = null;
+let renewal = null;
 let isStale = false;
 let isRefreshing = false;
 
@@ -16,7 +18,7 @@ async function refresh() {
       if (events.readyState === EventSource.OPEN) connection.textContent = "Live";
       await sleep(250);
     } catch {
-      connection.textContent = "Out of date. Trying again…";
+      connection.textContent = outOfDate;
       isStale = true;
       await sleep(3000);
     }
@@ -45,12 +47,13 @@ function sleep(ms) {
 // A browser allows only a few connections to a site, so a hidden tab gives its own up.
 function connect() {
   events?.close();
+  clearTimeout(renewal);
   if (document.hidden) return;
 
   events = new EventSource(`/api${location.pathname}/events`);
   events.addEventListener("changed", refresh);
   events.addEventListener("error", () => {
-    connection.textContent = "Out of date. Trying again…";
+    connection.textContent = outOfDate;
 
     // The browser reconnects by itself, unless the server refused it.
     if (events.readyState === EventSource.CLOSED) {
@@ -58,6 +61,15 @@ function connect() {
       setTimeout(connect, 3000);
     }
   });
+
+  // A stream can die without an error, and a script can't see its heartbeats. So each is replaced
+  // after a while. One that works begins with an event.
+  let hasWorked = false;
+  events.addEventListener("changed", () => (hasWorked = true));
+  renewal = setTimeout(() => {
+    if (!hasWorked) connection.textContent = outOfDate;
+    connect();
+  }, 30_000);
 }
 
 document.addEventListener("visibilitychange", connect);

@@ -36,13 +36,14 @@ const untilShown = (tab, id, text) => until(`#${id} has ${text}`, () => tab.cont
 const untilLive = (tab) => untilShown(tab, "connection", "Live");
 const untilSample = (tab, kbps) => untilShown(tab, "samples", `>${kbps}<`);
 
-// Each check has a new tunnel, and a tab that's open on its page.
-async function check(name, steps, interval_seconds = 86_400) {
+// Each check has a new tunnel, and a tab that's open on its page. That tab's script doesn't usually
+// get to renew its stream, which would hide a fault in its quicker ways of keeping up.
+async function check(name, steps, { interval_seconds = 86_400, longestTimer = 10_000 } = {}) {
   console.log(name);
   const limits = { min_kbps: 100, max_kbps: 900, step_kbps: 100 };
   const policy = { ...limits, threshold_percent: 10, interval_seconds, overflow_samples: 2 };
   await post("/api/tunnels", session, { name, router: "r", policy });
-  const tab = await Tab.open(`${site}/tunnels/${name}`, session);
+  const tab = await Tab.open(`${site}/tunnels/${name}`, session, longestTimer);
   await untilLive(tab);
   await steps(tab, (kbps) => postSample(name, kbps), name);
   tab.setHidden(true);
@@ -64,7 +65,7 @@ await check("samples-and-an-overflow-appear", async (tab, sample) => {
 await check("an-interval-end-appears", async (tab, sample) => {
   await sample(451);
   await untilShown(tab, "resizes", "<td>threshold</td>");
-}, 1);
+}, { interval_seconds: 1 });
 
 await check("changes-during-a-refresh-wait-for-the-next", async (tab, sample) => {
   let held = 0, isReleased = false, events = 0;
@@ -90,7 +91,7 @@ await check("an-older-page-keeps-its-place", async (tab, sample, name) => {
   for (let kbps = 1; kbps <= 51; kbps++) await sample(kbps);
   await untilSample(tab, 51);
   const query = tab.contents("samples").match(/href='([^']+)'>Older/)[1].replace("&amp;", "&");
-  const older = await Tab.open(`${site}/tunnels/${name}${query}`, session);
+  const older = await Tab.open(`${site}/tunnels/${name}${query}`, session, 10_000);
   const before = older.contents("samples");
 
   await sample(451);
@@ -144,7 +145,7 @@ await check("a-stream-that-goes-silent-is-replaced", async (tab, sample) => {
   await sample(11);
   await untilSample(tab, 11);
   assert.equal(tab.openStreams(), 1);
-});
+}, { longestTimer: Infinity });
 
 const headers = { "content-type": "text/event-stream" };
 const streamFaults = {

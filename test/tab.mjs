@@ -95,7 +95,8 @@ export class Tab {
     for (const stream of this.streams) stream.isSilenced = true;
   }
 
-  static async open(href, headers) {
+  // The script's timers never fire if they're longer than `longestTimer`.
+  static async open(href, headers, longestTimer = Infinity) {
     const tab = new Tab();
     const send = (address, options) => fetch(new URL(address, href), { ...options, headers });
     const html = await (await send(href)).text();
@@ -107,7 +108,8 @@ export class Tab {
       document: tab.document,
       location: { href, pathname: new URL(href).pathname, reload: () => void (tab.reloads += 1) },
       fetch: (address, options) => tab.fetchPage(() => send(address, options), options),
-      setTimeout: (callback, ms) => setTimeout(callback, ms / SPEED),
+      setTimeout: (callback, ms) => (ms <= longestTimer ? setTimeout(callback, ms / SPEED) : null),
+      clearTimeout,
       AbortSignal: { timeout: (ms) => AbortSignal.timeout(ms / SPEED) },
       DOMParser: class {
         parseFromString = (text) => new Document(text);
