@@ -1,11 +1,13 @@
 # Notes
 
 ## Open questions about the spec
-- **What does an overflow resize to?** The spec doesn't say. Here it's the highest sample of the run, rounded up to the step and kept within the limits. The threshold doesn't apply to it.
+- **What does an overflow resize to?** The spec doesn't say. Here it's the highest sample of the run, rounded up to the step and kept within the limits. The threshold doesn't apply to it. A run has no age limit, so that sample may be from before a long silence, or from a long spell at a maximum that has since been raised. The alternative is to count only the run's last `overflow_samples` samples, and to have a silent interval end it.
 - **Does an overflow start a new interval?** Here it doesn't. The interval ends on time, and all of its samples count, including those from before the overflow.
 - **Is the threshold tested before or after the limits are applied?** Here it's after, so an interval never makes a change that's within the threshold. A tunnel that's just under its maximum gets there by an overflow.
-- **What if an interval has no samples?** Here the reservation stays, since a silent router doesn't mean an idle tunnel.
-- **What if new settings don't allow the current reservation?** Moving it would be a resize for a reason that the spec rules out, so the settings are refused. To bring a maximum below the reservation, an operator has to wait for the reservation to fall.
+- **What if an interval has no samples?** Here the reservation stays, since a silent router doesn't mean an idle tunnel. But one sample is enough. So if a router or the server is down for most of an interval, a single 0 can take a tunnel to its minimum. The alternative is to need a number of samples before shrinking.
+- **What if new settings don't allow the current reservation?** Moving it would be a resize for a reason that the spec rules out, so the settings are refused. To bring a maximum below the reservation, an operator has to wait for the reservation to fall. An idle tunnel's minimum can't be raised at all, and a new step has to divide the reservation. The alternative is a third reason for a resize.
+- **Should removing an operator revoke the router keys that they made?** Here it doesn't, since that would stop the samples. So someone who kept a key can still post samples, and move reservations, until it's revoked. The list of a router's keys says who made each.
+- **Should a retry be recognized under a router's new key?** Here each key has its own idempotency keys, so a sample that's retried with another key counts twice, and can complete an overflow run early. The alternative is to let a new key name the one that it replaces.
 
 ## Rules that must always hold
 1. A tunnel's reservation lies between its minimum and its maximum, and is a multiple of its step.
@@ -25,9 +27,9 @@
 - An overflow run carries on across an interval's end, unless that resizes the tunnel.
 - A tunnel at its highest allowed reservation can't grow, so an overflow records nothing, and its count keeps rising.
 - An interval that ends while the server is down is acted on when it's back, and the resize has that later time.
-- New settings keep the overflow count and the interval's samples so far. If the interval's length changes, it runs for the new length from then, and later intervals follow on from it.
+- New settings keep the overflow count and the interval's samples so far. If the interval's length changes, it runs for the new length from then, and later intervals follow on from it. So each change of length puts off its end.
 - Tunnels can't be deleted or renamed, and history is kept for good.
 - Every operator may manage every tunnel and router. A router's keys work until they're revoked, even if the operator who made them is removed.
-- There's no limit on how many samples a router may post.
+- There's no limit on how many samples a router may post, so one that runs wild can fill the disk.
 - A router that posts for another's tunnel gets 404, as if there were no such tunnel.
 - An open page says when it's out of date, and keeps trying. It waits up to 30 s for each refresh. If its connection dies silently, it catches up or says so within a minute.

@@ -66,7 +66,7 @@ The proofs begin once a request has been signed in and read, and end at what's h
 Only tested:
 - That a job acts on each interval when it ends, that the routes pass on an operator's settings as they were sent, and that the API lists what was saved. The running server is compared with a slow model of the spec, over two tunnels, changes of settings and power failures.
 - That intervals end at least a full interval apart, in real time, however the clock is set back.
-- That crashes, a failing disk, races and retries lose or repeat no sample or resize.
+- That crashes, a failing disk, races and retries that have an `Idempotency-Key` lose or repeat no sample or resize, and that a router may post over 100,000 samples in a day.
 - Who may use each route, which router a key belongs to, and that no reply tells a router of another's tunnel.
 - The API's other replies, the pages and their event stream.
 - That an open page keeps up, through failed requests, a connection that dies silently, a hidden tab and a restart. test/live_page.sh runs the page's script against the built server, with a stand-in for the browser. It needs Node.js as `nodejs` or `$NODEJS`, and is skipped without it.
