@@ -37,6 +37,14 @@ pub fn put_settings(operator: TestClient, name: Str, router: Str, policy: Policy
   operator.put("/api/tunnels/{name}", body.finish())
 }
 
+pub fn post_link(operator: TestClient, name: Str, kbps: Int) -> Reply {
+  operator.post("/api/links", json.object().put("name", name).put("capacity_kbps", kbps).finish())
+}
+
+pub fn put_capacity(operator: TestClient, name: Str, kbps: Int) -> Reply {
+  operator.put("/api/links/{name}", json.object().put("capacity_kbps", kbps).finish())
+}
+
 pub fn post_key(operator: TestClient, router: Str) -> Reply {
   operator.post("/api/routers/{router}/keys", "\{}")
 }

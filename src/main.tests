@@ -4,11 +4,12 @@ import server/access_test { Customer }
 import server/request_search
 import server/scenarios
 import ./helpers {
-  log_in, post_key, post_operator, post_sample, post_tunnel, usual, with_key, with_server,
+  log_in, post_key, post_link, post_operator, post_sample, post_tunnel, usual, with_key,
+  with_server,
 }
 import ./policy { Policy }
 
-// An operator with a router and a tunnel, which has been resized.
+// An operator with a router, a link and a tunnel, which has been resized.
 fn set_up_site(name: Str) -> Customer {
   admin = log_in("admin")
   _ = post_operator(admin, name)
@@ -18,6 +19,7 @@ fn set_up_site(name: Str) -> Customer {
 
   operator = log_in(name)
   router = with_key("{name}-router", post_key(operator, "{name}-router"))
+  _ = post_link(operator, "{name}-link", 800)
   _ = post_tunnel(operator, "{name}-tunnel", "{name}-router", Policy {
     ..usual,
     overflow_samples: 1,

@@ -1,5 +1,5 @@
 // The stored data, the only functions that change it, and the rules for every change.
-part history_claims
+part capacity, history_claims
 
 import error
 import server/saved_state { Tx }
@@ -7,7 +7,7 @@ import server/store
 import ./policy { Kbps, Policy }
 import ./reservation { Reservation, Resize }
 
-// The name of a tunnel or a router. It can go in a URL's path as it is.
+// The name of a tunnel, a router or a link. It can go in a URL's path as it is.
 pub type Name = Text
   where is_name(it), "must be 1 to 64 letters, digits, '-', '_' or '.', and can't start with '.'"
 
@@ -42,6 +42,7 @@ pub type State {
   pub readonly tunnels: store.Table<Text, Tunnel, store.InMemory, TunnelIndexes> = store.Table(),
   pub readonly samples: History<Sample> = store.Table(),
   pub readonly resizes: History<Resize> = store.Table(),
+  pub readonly links: store.Table<Text, Link> = store.Table(),
 }
 
 pub State is store.Tables
@@ -152,11 +153,15 @@ pub State is saved_state.Stored {
   // saved.
   fn rules(before: State, after: State, edit tx: Tx) {
     // A new table won't compile until it's listed here.
-    State { tunnels, samples, resizes } = after
+    State { tunnels, samples, resizes, links } = after
 
     none_removed = tunnels.all_changes(before.tunnels, (_, _, tunnel) => tunnel is not none)
     kept_none_removed = tx.keeps_rule("a tunnel is never removed", none_removed)
     proved require kept_none_removed
+
+    links_stay = links.all_changes(before.links, (_, _, link) => link is not none)
+    kept_links_stay = tx.keeps_rule("a link is never removed", links_stay)
+    proved require kept_links_stay
 
     only_added = samples.all_old_rows(before.samples, _ => false)
       and resizes.all_old_rows(before.resizes, _ => false)

@@ -45,6 +45,12 @@ test "a tunnel and its history stay" {
   expect broken_rule(state => state.resizes.put(("t", 1), real)) == rewritten
 }
 
+test "a link stays" {
+  var before = State {}
+  before.add_link("core", 1000)
+  expect rule_broken_from(before, state => state.links.remove("core")) == "a link is never removed"
+}
+
 test "a tunnel's count matches its saved samples" {
   expect broken_rule(state => state.add_sample("t", "r", 300, later)) == ""
 

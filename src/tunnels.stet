@@ -2,6 +2,7 @@
 import json { Json }
 import server/http { Created, Reply, Request, Response, SignedIn }
 import server/verbs { Verbs }
+import ./listing { Listing, Wanted }
 import ./policy { Kbps, Policy }
 import ./reservation { Reason, Resize }
 import ./state { database, Name, Tunnel }
@@ -58,14 +59,6 @@ fn change_settings(
     http.json_of(200, view(name, state.tunnel(name)))
   })
 }
-
-type PageSize = Int where 1 <= it <= 1000
-
-// `from` is the `next` of the page before.
-data Wanted is http.Query { from: Text = "", limit: PageSize = 100 }
-
-data Listing<Item> { items: List<Item>, next: Text? }
-Listing<Item: Json> is Json { writes_null = true }
 
 fn list(_: SignedIn<Text>, request: Request, wanted: Wanted) -> Listing<TunnelView> {
   database.read(request, state => {
