@@ -118,6 +118,48 @@ test "a run at the maximum isn't a resize" {
   expect reservation.overflow.length == 5
 }
 
+fn free(kbps: Kbps) -> Room { Room { link: "core", free_kbps: kbps } }
+
+test "a rise is cut to the steps that fit, and says why" {
+  (room, new_kbps) = each((100, 1100), (399, 1300), (499, 1400), (500, 1500), (9000, 1500))
+  var reservation = reserved(1000, Policy { ..usual, overflow_samples: 1 })
+  expect reservation.add_sample(1401, second(5), free(Kbps(room))) == Resize {
+    at: second(5),
+    old_kbps: 1000,
+    new_kbps,
+    reason: :overflow,
+    peak_kbps: 1401,
+    cut: if new_kbps < 1500 { Cut { wanted_kbps: 1500, link: "core" } } else { none },
+  }
+}
+
+test "the threshold is tested on the size after the cut, and a fall is never cut" {
+  (peak, room, expected) = each((5000, 0, 1000), (5000, 199, 1000), (5000, 200, 1200), (0, 0, 100))
+  var reservation = reserved(1000)
+  reservation.add_samples([Kbps(peak)], second(5))
+  _ = reservation.end_interval(second(60), free(Kbps(room)))
+  expect reservation.kbps == expected
+}
+
+test "a run with no room for a step is held, and goes on until there is" {
+  var reservation = reserved(1000)
+  expect reservation.held_by(free(99)) is none
+  for kbps in [3000, 2000, 2000, 2000] {
+    expect reservation.add_sample(Kbps(kbps), second(5), free(99)) is none
+    expect reservation.held_by(free(99)) == "core"
+  }
+
+  expect reservation.overflow.length == 4
+  expect reservation.held_by(free(100)) is none and reservation.held_by(none) is none
+  expect reservation.add_sample(1001, second(6), free(5000))?.new_kbps == 3000
+}
+
+test "a tunnel at its maximum isn't held" {
+  var reservation = reserved(1000, Policy { ..usual, max_kbps: 1099 })
+  _ = reservation.add_sample(2000, second(5), free(0))
+  expect reservation.held_by(free(0)) is none
+}
+
 test "only a new length restarts the interval, which keeps its samples" {
   var reservation = reserved(1000)
   reservation.add_samples([500], second(5))

@@ -86,14 +86,18 @@ fn list_samples(
   })
 }
 
-data ResizeView is Json {
+data ResizeView {
   number: Int,
   at: Moment,
   old_kbps: Kbps,
   new_kbps: Kbps,
   reason: Reason,
   peak_kbps: Kbps,
+  wanted_kbps: Kbps,
+  limited_by: Text?,
 }
+
+ResizeView is Json { writes_null = true }
 
 fn list_resizes(
   _: SignedIn<Text>,
@@ -105,8 +109,9 @@ fn list_resizes(
     _ = state.tunnel(name)
     newest_first = state.resizes.all().under(name).reversed()
     page = newest_first.page(wanted.from, wanted.limit, ((_, number), resize) => {
-      Resize { at, old_kbps, new_kbps, reason, peak_kbps } = resize
-      ResizeView { number, at, old_kbps, new_kbps, reason, peak_kbps }
+      Resize { at, old_kbps, new_kbps, reason, peak_kbps, cut } = resize
+      (wanted_kbps, limited_by) = (cut?.wanted_kbps else new_kbps, cut?.link)
+      ResizeView { number, at, old_kbps, new_kbps, reason, peak_kbps, wanted_kbps, limited_by }
     })
 
     Listing { items: page.items, next: page.next }

@@ -72,6 +72,8 @@ test "a resize is listed with its values, its time and its reason" with scenario
       .put("new_kbps", 1000)
       .put("reason", "overflow")
       .put("peak_kbps", 950)
+      .put("wanted_kbps", 1000)
+      .raw("limited_by", "null")
     expect admin.get("/api/tunnels/ams-fra/resizes").json_at("items") == "[{resize.finish()}]"
   })
 }
