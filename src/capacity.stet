@@ -5,6 +5,13 @@ pub data Link { capacity_kbps: Kbps, reserved_kbps: Kbps = 0 } where reserved_kb
 
 pub fn Link.free_kbps(self) -> Kbps { @capacity_kbps - @reserved_kbps }
 
+// The links that a tunnel crosses, in order.
+pub type Path = List<Name>
+  where it.size <= 16, "can't have more than 16 links",
+    every i in 0..it.size {
+      every j in 0..i { it[i] != it[j] }
+    }, "can't have a link twice"
+
 pub fn State.link(self, name: Str) -> Link {
   @links.get(name) else fail error.not_found("there's no such link")
 }
@@ -29,6 +36,54 @@ pub fn State.set_capacity(edit self, name: Str, capacity_kbps: Kbps) {
   link = @link(name)
   if capacity_kbps < link.reserved_kbps { fail overfilled(name) }
   @links.put(name, Link { ..link, capacity_kbps })
+}
+
+// The link of a saved path that has the least free, or the first of those that tie.
+pub fn State.tightest(self, path: Path) -> Room? {
+  rooms = path.map(name => Room { link: name, free_kbps: @saved_link(name).free_kbps() })
+  rooms.min_by(room => room.free_kbps)
+}
+
+pub fn State.held_by(self, tunnel: Tunnel) -> Text? {
+  tunnel.reservation.held_by(@tightest(tunnel.links))
+}
+
+fn State.saved_link(self, name: Str) -> Link {
+  @links.get(name) else panic("a tunnel's links exist")
+}
+
+fn State.check_links_exist(self, path: Path) {
+  if not path.all(name => @links.has(name)) {
+    fail error.with_field(error.bad_request("has a link that doesn't exist"), "links")
+  }
+}
+
+// Moves a reservation from one path to another, unless that would overfill a link.
+fn State.move_reservation(edit self, kbps: Kbps, from: Path, to: Path) {
+  for name in to {
+    if not from.has(name) and @saved_link(name).free_kbps() < kbps { fail overfilled(name) }
+  }
+
+  @add_to_links(from, -kbps)
+  @add_to_links(to, kbps)
+}
+
+fn State.add_to_links(edit self, path: Path, kbps: Int) {
+  for name in path {
+    link = @saved_link(name)
+    @links.put(name, Link { ..link, reserved_kbps: link.reserved_kbps + kbps })
+  }
+}
+
+// Whether a link's total has moved since `before` by just as much as its tunnels' reservations.
+// This reads only the tunnels that have changed.
+fn State.total_follows(self, before: State, link: Str) -> Bool {
+  moved = (@links.get(link)?.reserved_kbps else 0) - (before.links.get(link)?.reserved_kbps else 0)
+  @tunnels.total_change(before.tunnels, tunnel => tunnel.reserved_on(link)) == i128(moved)
+}
+
+fn Tunnel.reserved_on(self, link: Str) -> Kbps {
+  if @links.any(name => name == link) { @reservation.kbps } else { 0 }
 }
 
 // The message is logged too. It's given a saved link's name, as the log has for any of its routes.

@@ -45,6 +45,46 @@ pub fn put_capacity(operator: TestClient, name: Str, kbps: Int) -> Reply {
   operator.put("/api/links/{name}", json.object().put("capacity_kbps", kbps).finish())
 }
 
+// The settings that the tests of links start from.
+pub const hourly = Policy {
+  min_kbps: 1000,
+  max_kbps: 100_000,
+  step_kbps: 500,
+  threshold_percent: 10,
+  interval_seconds: 3600,
+  overflow_samples: 3,
+}
+
+// Creates a tunnel of the router ams1 on these links.
+pub fn post_on_links(
+  operator: TestClient,
+  name: Str,
+  links: List<Text>,
+  policy: Policy = hourly,
+) -> Reply {
+  body = json.object().put("name", name).put("router", "ams1").put("policy", policy)
+  operator.post("/api/tunnels", body.put("links", links).finish())
+}
+
+pub fn put_links(
+  operator: TestClient,
+  name: Str,
+  links: List<Text>,
+  policy: Policy = hourly,
+) -> Reply {
+  body = json.object().put("router", "ams1").put("policy", policy).put("links", links)
+  operator.put("/api/tunnels/{name}", body.finish())
+}
+
+// Runs a scene that has links with these capacities. It's passed the admin and the router ams1.
+pub fn with_links(links: [(Str, Int)], scene: fn(TestClient, TestClient)) {
+  with_server(() => {
+    admin = log_in("admin")
+    for (name, kbps) in links { expect post_link(admin, name, kbps).status() == 201 }
+    scene(admin, add_router(admin, "ams1"))
+  })
+}
+
 pub fn post_key(operator: TestClient, router: Str) -> Reply {
   operator.post("/api/routers/{router}/keys", "\{}")
 }

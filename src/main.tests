@@ -4,12 +4,12 @@ import server/access_test { Customer }
 import server/request_search
 import server/scenarios
 import ./helpers {
-  log_in, post_key, post_link, post_operator, post_sample, post_tunnel, usual, with_key,
-  with_server,
+  log_in, post_key, post_link, post_operator, post_sample, post_on_links, put_links, put_settings,
+  usual, with_key, with_server,
 }
 import ./policy { Policy }
 
-// An operator with a router, a link and a tunnel, which has been resized.
+// An operator with a router, two links and a tunnel, whose resize has been cut.
 fn set_up_site(name: Str) -> Customer {
   admin = log_in("admin")
   _ = post_operator(admin, name)
@@ -19,12 +19,12 @@ fn set_up_site(name: Str) -> Customer {
 
   operator = log_in(name)
   router = with_key("{name}-router", post_key(operator, "{name}-router"))
-  _ = post_link(operator, "{name}-link", 800)
-  _ = post_tunnel(operator, "{name}-tunnel", "{name}-router", Policy {
-    ..usual,
-    overflow_samples: 1,
-  })
-
+  links: List<Text> = ["{name}-link", "{name}-spare"]
+  for link in links { _ = post_link(operator, link, 800) }
+  eager = Policy { ..usual, overflow_samples: 1 }
+  _ = post_on_links(operator, "{name}-tunnel", links, eager)
+  _ = put_links(operator, "{name}-tunnel", links.reversed(), eager)
+  _ = put_settings(operator, "{name}-tunnel", "{name}-router", eager)
   for kbps in [950, 200] { _ = post_sample(router, "{name}-tunnel", kbps) }
 
   Customer {

@@ -5,7 +5,7 @@ import error
 import server/saved_state { Tx }
 import server/store
 import ./policy { Kbps, Policy }
-import ./reservation { Reservation, Resize }
+import ./reservation { Reservation, Resize, Room }
 
 // The name of a tunnel, a router or a link. It can go in a URL's path as it is.
 pub type Name = Text
@@ -22,6 +22,7 @@ pub data Tunnel {
   reservation: Reservation,
   sample_count: Size = 0,
   resize_count: Size = 0,
+  links: Path = [],
 }
 
 pub data TunnelIndexes { interval_ends: store.Due }
@@ -55,19 +56,37 @@ pub fn State.tunnel(self, name: Str) -> Tunnel {
   @tunnels.get(name) else fail error.not_found("there's no such tunnel")
 }
 
-pub fn State.add_tunnel(edit self, name: Name, router: Name, policy: Policy, now: Moment) {
+pub fn State.add_tunnel(
+  edit self,
+  name: Name,
+  router: Name,
+  policy: Policy,
+  now: Moment,
+  links: Path = [],
+) {
   claim succeeds == ((old @tunnels).row(name) is none)
   claim if succeeds { @has_settings(name, router, policy) }
   claim @tunnels.differs_only_at(old @tunnels, name)
 
+  @check_links_exist(links)
   if @tunnels.has(name) {
     fail error.conflict("a tunnel already has that name", code: "taken")
   }
 
-  @tunnels.insert(name, Tunnel { router, reservation: Reservation(policy, now) })
+  reservation = Reservation(policy, now)
+  @move_reservation(reservation.kbps, from: [], to: links)
+  @tunnels.insert(name, Tunnel { router, reservation, links })
 }
 
-pub fn State.change_settings(edit self, name: Str, router: Name, policy: Policy, now: Moment) {
+// If `links` is none, the tunnel keeps its own.
+pub fn State.change_settings(
+  edit self,
+  name: Str,
+  router: Name,
+  policy: Policy,
+  now: Moment,
+  links: Path? = none,
+) {
   // They're refused only if they don't allow the size that the tunnel has by now.
   claim succeeds == (@tunnels.row(name) is some(tunnel) and policy.allows(tunnel.reservation.kbps))
   claim if succeeds { @has_settings(name, router, policy) }
@@ -76,6 +95,12 @@ pub fn State.change_settings(edit self, name: Str, router: Name, policy: Policy,
   @end_interval(name, now)
 
   var tunnel = @tunnel(name)
+  if links is some(path) {
+    @check_links_exist(path)
+    @move_reservation(tunnel.reservation.kbps, from: tunnel.links, to: path)
+    tunnel.links = path
+  }
+
   tunnel.router = router
   if not tunnel.reservation.set_policy(policy, now) {
     fail error.conflict("these settings don't allow the current reservation", code: "not_allowed")
@@ -96,7 +121,7 @@ pub fn State.end_interval(edit self, name: Str, now: Moment) {
   claim @tunnels.differs_only_at(old @tunnels, name)
 
   var tunnel = @tunnel(name)
-  resize = tunnel.reservation.end_interval(now)
+  resize = tunnel.reservation.end_interval(now, @tightest(tunnel.links))
   @save(name, tunnel, resize)
 }
 
@@ -124,7 +149,7 @@ pub fn State.add_sample(edit self, name: Str, router: Str, kbps: Kbps, now: Mome
   tunnel.sample_count += 1
   sample = Sample { at: now, kbps, reserved_kbps: tunnel.reservation.kbps }
   @samples.insert((name, tunnel.sample_count), sample)
-  resize = tunnel.reservation.add_sample(kbps, now)
+  resize = tunnel.reservation.add_sample(kbps, now, @tightest(tunnel.links))
   @save(name, tunnel, resize)
 }
 
@@ -135,6 +160,7 @@ fn State.save(edit self, name: Str, take tunnel: Tunnel, resize: Resize?) {
   if resize is some(made) {
     tunnel.resize_count += 1
     @resizes.insert((name, tunnel.resize_count), made)
+    @add_to_links(tunnel.links, made.new_kbps - made.old_kbps)
   }
 
   @tunnels.put(name, tunnel)
@@ -226,7 +252,8 @@ pub State is saved_state.Stored {
 
     all_caused = tunnels.all_changes(before.tunnels, (name, old_tunnel, tunnel) => {
       match (old_tunnel, tunnel) {
-        (some(was), some(changed)) => after.explains(name, was, changed, tx.now)
+        (some(was), some(changed)) =>
+          after.explains(name, was, changed, tx.now, before.tightest(was.links))
         else => true
       }
     })
@@ -234,6 +261,29 @@ pub State is saved_state.Stored {
     kept_all_caused =
       tx.keeps_rule("only time, a sample or new settings change a reservation", all_caused)
     proved require kept_all_caused
+
+    links_exist = tunnels.all_new_values(
+      before.tunnels,
+      tunnel => tunnel.links,
+      path => { path.all(link => links.has(link)) },
+    )
+
+    kept_links_exist = tx.keeps_rule("a tunnel's links exist", links_exist)
+    proved require kept_links_exist
+
+    // A `Link` keeps that total within its capacity.
+    totals_follow = links.all_changes(
+      before.links,
+      (link, _, _) => after.total_follows(before, link),
+    )
+      and tunnels.all_changes(before.tunnels, (_, old_tunnel, tunnel) => {
+        (old_tunnel?.links else []).all(link => after.total_follows(before, link))
+          and (tunnel?.links else []).all(link => after.total_follows(before, link))
+      })
+
+    kept_totals_follow =
+      tx.keeps_rule("a link's total is the sum of its reservations", totals_follow)
+    proved require kept_totals_follow
 
     // Only the tests that break a rule on purpose skip these. package.stet lets no route do so.
     if not tx.skips_proof {
@@ -246,9 +296,10 @@ pub State is saved_state.Stored {
 // Whether the history accounts for all that has changed in a tunnel. This replays the change on the
 // tunnel as it `was`: its interval ends if that's due, and then it takes the sample that was saved,
 // or else its new settings. That has to give the same reservation, and just the same resizes.
-fn State.explains(self, name: Str, was: Tunnel, changed: Tunnel, now: Moment) -> Bool {
+// `room` is what it had when the change began.
+fn State.explains(self, name: Str, was: Tunnel, changed: Tunnel, now: Moment, room: Room?) -> Bool {
   var replayed = copy was.reservation, resize_count: Int = was.resize_count
-  if replayed.end_interval(now) is some(resize) {
+  if replayed.end_interval(now, room) is some(resize) {
     resize_count += 1
     if @resizes.get((name, resize_count)) != resize { return false }
   }
@@ -258,7 +309,11 @@ fn State.explains(self, name: Str, was: Tunnel, changed: Tunnel, now: Moment) ->
   } else {
     sample = @samples.get((name, changed.sample_count)) else return false
     if sample.reserved_kbps != replayed.kbps { return false }
-    if replayed.add_sample(sample.kbps, now) is some(resize) {
+
+    // The interval's resize moved all of its links alike, so the same one is still the tightest.
+    rise = replayed.kbps - was.reservation.kbps
+    room_left = room.map(it => Room { ..it, free_kbps: it.free_kbps - rise })
+    if replayed.add_sample(sample.kbps, now, room_left) is some(resize) {
       resize_count += 1
       if @resizes.get((name, resize_count)) != resize { return false }
     }

@@ -222,3 +222,67 @@ test "a sample can end an interval and then overflow, and both are recorded" {
   steps = after.resizes.all().values().map(row => (row.old_kbps, row.new_kbps, row.reason))
   expect steps == [(100, 500, :overflow), (500, 200, :threshold), (200, 300, :overflow)]
 }
+
+// The tunnel "t" at 100, on the links "x" and "y", which have 600 and 400 free. "z" has no tunnels.
+fn on_links() -> State {
+  var state = State {}
+  for (name, kbps) in [("x", 700), ("y", 500), ("z", 900)] { state.add_link(name, Kbps(kbps)) }
+  state.add_tunnel("t", "r", Policy { ..usual, overflow_samples: 1 }, later, ["x", "y"])
+  state
+}
+
+test "a link's total moves with its tunnels' reservations, and with nothing else" {
+  before = on_links()
+  expect rule_broken_from(before, state => state.add_sample("t", "r", 300, later)) == ""
+
+  wrong_total = "a link's total is the sum of its reservations"
+  for link in ["x", "z"] {
+    expect rule_broken_from(before, state => state.add_to_links([link], 100)) == wrong_total
+  }
+
+  expect rule_broken_from(before, state => {
+    state.add_sample("t", "r", 300, later)
+    state.links.put("y", before.link("y"))
+  }) == wrong_total
+
+  paths: List<Path> = [["x"], ["x", "y", "z"]]
+  for path in paths {
+    expect rule_broken_from(before, state => {
+      _ = state.tunnels.update("t", tunnel => tunnel.links = path)
+    }) == wrong_total
+  }
+
+  expect rule_broken_from(before, state => {
+    state.links.insert("new", Link { capacity_kbps: 100, reserved_kbps: 100 })
+  }) == wrong_total
+}
+
+test "a tunnel can't be put on a link that doesn't exist" {
+  expect rule_broken_from(on_links(), state => {
+    _ = state.tunnels.update("t", tunnel => tunnel.links = ["x", "y", "unknown"])
+  }) == "a tunnel's links exist"
+}
+
+test "a cut is to the room on the tightest link, and names it" {
+  (link, free_kbps, broken) = each(("y", 400, ""), ("y", 300, uncaused), ("x", 400, uncaused))
+  expect rule_broken_from(on_links(), state => {
+    var tunnel = state.tunnel("t")
+    tunnel.sample_count = 1
+    state.samples.insert(("t", 1), Sample { at: later, kbps: 900, reserved_kbps: 100 })
+    resize = tunnel.reservation.add_sample(900, later, Room { link, free_kbps: Kbps(free_kbps) })
+    state.save("t", tunnel, resize)
+  }) == broken
+}
+
+test "an overflow has the room that its interval's end has just freed" {
+  var before = on_links()
+  before.add_sample("t", "r", 500, start - 2m)
+  before.add_sample("t", "r", 200, start)
+  var after = copy before, tx = saved_state.fake_tx("", later)
+  after.add_sample("t", "r", 900, later)
+  saved_state.run_rules(before, after, edit tx)
+  expect tx.broken_rule is none
+
+  steps = after.resizes.all().values().map(row => (row.new_kbps, row.cut?.wanted_kbps))
+  expect steps == [(500, none), (200, none), (500, some(900))]
+}

@@ -5,7 +5,7 @@ import server/verbs { Verbs }
 import ./listing { Listing, Wanted }
 import ./policy { Kbps, Policy }
 import ./reservation { Reason, Resize }
-import ./state { database, Name, Tunnel }
+import ./state { database, Name, Path, State }
 
 pub fn add_routes(edit router: http.Router<Text>) {
   router.read("GET /api/tunnels", list)
@@ -16,15 +16,20 @@ pub fn add_routes(edit router: http.Router<Text>) {
   router.read("GET /api/tunnels/:name/resizes", list_resizes)
 }
 
-data TunnelView is Json {
+data TunnelView {
   name: Text,
   router: Text,
   policy: Policy,
   reserved_kbps: Kbps,
   overflow_count: Int,
+  links: List<Name>,
+  held_by: Text?,
 }
 
-fn view(name: Str, tunnel: Tunnel) -> TunnelView {
+TunnelView is Json { writes_null = true }
+
+fn view(state: State, name: Str) -> TunnelView {
+  tunnel = state.tunnel(name)
   reservation = tunnel.reservation
   TunnelView {
     name,
@@ -32,21 +37,25 @@ fn view(name: Str, tunnel: Tunnel) -> TunnelView {
     policy: reservation.policy,
     reserved_kbps: reservation.kbps,
     overflow_count: reservation.overflow.length,
+    links: tunnel.links,
+    held_by: state.held_by(tunnel),
   }
 }
 
-data NewTunnel is Json { name: Name, router: Name, policy: Policy }
+data NewTunnel is Json { name: Name, router: Name, policy: Policy, links: Path = [] }
 
 fn create(caller: SignedIn<Text>, request: Request, new: NewTunnel) -> Response {
   database.write(request, caller, (state, tx) => {
-    state.add_tunnel(new.name, new.router, new.policy, tx.now)
-    Created(view(new.name, state.tunnel(new.name))).respond()
+    state.add_tunnel(new.name, new.router, new.policy, tx.now, new.links)
+    Created(view(state, new.name)).respond()
   })
 }
 
-fn show(_: SignedIn<Text>, name: Name) -> TunnelView { view(name, database.state().tunnel(name)) }
+fn show(_: SignedIn<Text>, name: Name) -> TunnelView { view(database.state(), name) }
 
-data Settings is Json { router: Name, policy: Policy }
+// A null for `links` is refused, since it could mean either no links or no change.
+data Settings { router: Name, policy: Policy, links: Path? }
+Settings is Json { null_is_none = false }
 
 fn change_settings(
   caller: SignedIn<Text>,
@@ -55,14 +64,14 @@ fn change_settings(
   new: Settings,
 ) -> Response {
   database.write(request, caller, (state, tx) => {
-    state.change_settings(name, new.router, new.policy, tx.now)
-    http.json_of(200, view(name, state.tunnel(name)))
+    state.change_settings(name, new.router, new.policy, tx.now, new.links)
+    http.json_of(200, view(state, name))
   })
 }
 
 fn list(_: SignedIn<Text>, request: Request, wanted: Wanted) -> Listing<TunnelView> {
   database.read(request, state => {
-    page = state.tunnels.all().page(wanted.from, wanted.limit, (name, tunnel) => view(name, tunnel))
+    page = state.tunnels.all().page(wanted.from, wanted.limit, (name, _) => view(state, name))
     Listing { items: page.items, next: page.next }
   })
 }

@@ -1,0 +1,166 @@
+// Tunnels that share links, as the API shows them.
+import json
+import server/scenarios { Reply, TestClient, wait }
+import ./helpers {
+  hourly, post_link, post_on_links, post_sample, post_tunnel, put_capacity, put_links, put_settings,
+  with_links,
+}
+import ./policy { Policy }
+
+const eager = Policy { ..hourly, overflow_samples: 1 }
+
+// What's reserved on a link, and what's free.
+fn figures(operator: TestClient, link: Str) -> (Int, Int) {
+  shown = operator.get("/api/links/{link}")
+  (shown.int_at("reserved_kbps"), shown.int_at("free_kbps"))
+}
+
+// A tunnel's reservation, its overflow count and the JSON of its `held_by`.
+fn standing(operator: TestClient, tunnel: Str) -> (Int, Int, Text) {
+  shown = operator.get("/api/tunnels/{tunnel}")
+  (shown.int_at("reserved_kbps"), shown.int_at("overflow_count"), shown.json_at("held_by"))
+}
+
+// Each of a tunnel's resizes, oldest first, as in `overflow to 4500 of 6000, by "core"`.
+fn resizes(operator: TestClient, tunnel: Str) -> List<Text> {
+  listed = operator.get("/api/tunnels/{tunnel}/resizes")
+  newest_first = List.filled_by<Text>(Size(listed.int_at("items.size")), i => {
+    sizes = "{listed.int_at("items.{i}.new_kbps")} of {listed.int_at("items.{i}.wanted_kbps")}"
+    "{listed.text_at("items.{i}.reason")} to {sizes}, by {listed.json_at("items.{i}.limited_by")}"
+  })
+
+  newest_first.reversed()
+}
+
+fn would_overfill(reply: Reply, link: Str) -> Bool {
+  reply.status() == 409 and reply.text_at("message") == "that would overfill the link {link}"
+}
+
+test "two tunnels fill a link, one is held until it's raised, and the other moves" with scenarios {
+  with_links([("core", 10_000)], (admin, ams1) => {
+    for name in ["a", "b"] { expect post_on_links(admin, name, ["core"]).status() == 201 }
+    expect figures(admin, "core") == (2000, 8000)
+    for kbps in [4200, 5100, 4800] { _ = post_sample(ams1, "a", kbps) }
+    expect resizes(admin, "a") == ["overflow to 5500 of 5500, by null"]
+    for _ in 0..3 { _ = post_sample(ams1, "b", 6000) }
+    cut = `overflow to 4500 of 6000, by "core"`
+    expect resizes(admin, "b") == [cut] and standing(admin, "b") == (4500, 0, "null")
+    expect figures(admin, "core") == (10_000, 0)
+
+    for _ in 0..4 { _ = post_sample(ams1, "b", 6000) }
+    expect resizes(admin, "b") == [cut] and standing(admin, "b") == (4500, 4, `"core"`)
+    expect admin.get("/api/tunnels").text_at("items.1.held_by") == "core"
+    _ = put_capacity(admin, "core", 10_400)
+    expect post_sample(ams1, "b", 6000).body == `{"number":8,"reserved_kbps":4500}`
+    expect standing(admin, "b") == (4500, 5, `"core"`)
+    _ = put_capacity(admin, "core", 12_000)
+    expect standing(admin, "b") == (4500, 5, "null")
+    _ = post_sample(ams1, "b", 6000)
+    expect resizes(admin, "b") == [cut, "overflow to 6000 of 6000, by null"]
+
+    expect figures(admin, "core") == (11_500, 500)
+    expect would_overfill(post_on_links(admin, "c", ["core"]), "core")
+    expect admin.get("/api/tunnels/c").status() == 404
+    expect post_on_links(admin, "c", ["core"], Policy { ..hourly, min_kbps: 500 }).status() == 201
+    expect would_overfill(put_capacity(admin, "core", 11_999), "core")
+    expect put_capacity(admin, "core", 12_000).status() == 200
+
+    _ = post_link(admin, "spare", 5499)
+    (before, calmer) =
+      (admin.get("/api/tunnels/a").body, Policy { ..hourly, threshold_percent: 20 })
+    expect would_overfill(put_links(admin, "a", ["spare"], calmer), "spare")
+    expect admin.get("/api/tunnels/a").body == before and figures(admin, "core") == (12_000, 0)
+    _ = put_capacity(admin, "spare", 5500)
+    expect put_links(admin, "a", ["spare"], calmer).int_at("policy.threshold_percent") == 20
+    expect figures(admin, "spare") == (5500, 0) and figures(admin, "core") == (6500, 5500)
+    expect resizes(admin, "a").size == 1
+    expect put_settings(admin, "a", "ams1", hourly).json_at("links") == `["spare"]`
+    expect put_links(admin, "a", []).json_at("links") == "[]"
+    expect figures(admin, "spare") == (0, 5500)
+  })
+}
+
+test "an interval's rise has to be past the threshold once it's cut" with scenarios {
+  with_links([("core", 11_000)], (admin, ams1) => {
+    _ = post_on_links(admin, "t", ["core"], Policy {
+      ..hourly,
+      min_kbps: 10_000,
+      interval_seconds: 2,
+    })
+
+    _ = post_sample(ams1, "t", 20_000)
+    wait(3s)
+    expect resizes(admin, "t").is_empty()
+
+    _ = put_capacity(admin, "core", 11_500)
+    _ = post_sample(ams1, "t", 20_000)
+    wait(3s)
+    expect resizes(admin, "t") == [`threshold to 11500 of 20000, by "core"`]
+
+    _ = post_sample(ams1, "t", 0)
+    wait(3s)
+    expect standing(admin, "t").0 == 10_000 and figures(admin, "core") == (10_000, 1500)
+  })
+}
+
+test "a cut names the link that has the least free, or the first on a tie" with scenarios {
+  (x_kbps, tightest) = each((3400, "y"), (3200, "x"))
+  with_links([("x", x_kbps), ("y", 3200)], (admin, ams1) => {
+    _ = post_on_links(admin, "t", ["x", "y"], eager)
+    _ = post_sample(ams1, "t", 9000)
+    expect resizes(admin, "t") == ["overflow to 3000 of 9000, by \"{tightest}\""]
+    expect figures(admin, "x").0 == 3000 and figures(admin, "y").0 == 3000
+
+    // It needs no more room to have the same links in another order.
+    _ = post_sample(ams1, "t", 9000)
+    expect standing(admin, "t") == (3000, 1, "\"{tightest}\"")
+    expect put_links(admin, "t", ["y", "x"], eager).text_at("held_by") == "y"
+    expect figures(admin, "x").0 == 3000 and figures(admin, "y").0 == 3000
+  })
+}
+
+test "a tunnel that reaches its maximum is neither cut nor held" with scenarios {
+  with_links([("x", 3400), ("y", 3200)], (admin, ams1) => {
+    _ = post_on_links(admin, "t", ["x", "y"], Policy { ..eager, max_kbps: 3000 })
+    for _ in 0..2 { _ = post_sample(ams1, "t", 9000) }
+    expect resizes(admin, "t") == ["overflow to 3000 of 3000, by null"]
+    expect standing(admin, "t") == (3000, 1, "null")
+  })
+}
+
+test "settings that are refused for their policy move nothing" with scenarios {
+  with_links([("x", 5000), ("y", 5000)], (admin, _) => {
+    _ = post_on_links(admin, "t", ["x"])
+    expect put_links(admin, "t", ["y"], Policy { ..hourly, min_kbps: 2000 }).status() == 409
+    expect figures(admin, "x").0 == 1000 and figures(admin, "y").0 == 0
+  })
+}
+
+test "a path is up to 16 different links that exist" with scenarios {
+  with_links([("full", 0)], (admin, _) => {
+    names = List.filled_by<Text>(17, i => "link-{17 - i}")
+    for name in names { _ = post_link(admin, name, 1000) }
+    expect post_tunnel(admin, "t", "ams1").json_at("links") == "[]"
+
+    bad_paths: List<List<Text>> = [
+      ["unknown"],
+      ["full", "unknown"],
+      ["link-1", "link-2", "link-1"],
+      ["a/b"],
+      names,
+    ]
+    for path in bad_paths {
+      for name in ["new", "t"] { expect post_on_links(admin, name, path).status() == 400 }
+      expect put_links(admin, "t", path).status() == 400
+    }
+
+    for not_a_path in ["null", `"link-1"`, "[1]"] {
+      settings = json.object().put("router", "r").put("policy", hourly).raw("links", not_a_path)
+      expect admin.put("/api/tunnels/t", (copy settings).finish()).status() == 400
+      expect admin.post("/api/tunnels", settings.put("name", "new").finish()).status() == 400
+    }
+
+    longest = copy names[..16]
+    expect post_on_links(admin, "new", longest).json_at("links") == json.encode(longest)
+  })
+}
