@@ -2,16 +2,24 @@
 // intervals, and restarts.
 import json { Json }
 import server/scenarios { TestClient, checkpoint, power_loss, start, wait }
-import ./helpers { add_router, log_in, post_sample, post_tunnel, put_settings, with_server }
-import ./model { Model, RouterName, busy_events }
+import ./helpers { add_router, log_in, post_link, post_sample, put_capacity, with_server }
+import ./model { Network, RouterName, TunnelName, busy_events }
 import ./policy { Policy }
-import ./reservation { Reason, Resize }
+import ./reservation { Cut, Reason, Resize }
 import ./state { Sample }
 
 // All of a scene's requests together take less than this, so a time tells which tick it's in.
 const tick = 20s
 
-data Shown is Json { router: Text, policy: Policy, reserved_kbps: Int, overflow_count: Int }
+data Shown is Json {
+  router: Text,
+  policy: Policy,
+  reserved_kbps: Int,
+  overflow_count: Int,
+  links: List<Text>,
+  held_by: Text?,
+}
+
 data ListedSample is Json { number: Int, at: Moment, kbps: Int, reserved_kbps: Int }
 
 data ListedResize is Json {
@@ -21,32 +29,65 @@ data ListedResize is Json {
   new_kbps: Int,
   reason: Reason,
   peak_kbps: Int,
+  wanted_kbps: Int,
+  limited_by: Text?,
 }
 
 fn clock() -> Moment { Moment.from_ms(checkpoint().at) }
 
-fn expect_match(operator: TestClient, name: Str, model: Model, began: Moment) {
-  path = "/api/tunnels/{name}"
-  expect json.decode<Shown>(operator.get(path).body) == Shown {
-    router: model.router,
-    policy: model.policy,
-    reserved_kbps: model.reserved,
-    overflow_count: model.in_run.size,
-  }
-
-  samples = json.decode<List<ListedSample>>(operator.get("{path}/samples").json_at("items"))
-  expect samples.size == model.samples.size
-  for i, ListedSample { number, at, kbps, reserved_kbps } in samples.reversed() {
-    sample = Sample { at: began + (at - began).round_down(tick), kbps, reserved_kbps }
-    expect number == i + 1 and sample == model.samples[i]
-  }
-
-  resizes = json.decode<List<ListedResize>>(operator.get("{path}/resizes").json_at("items"))
-  expect resizes.size == model.resizes().size
-  for i, ListedResize { number, at, old_kbps, new_kbps, reason, peak_kbps } in resizes.reversed() {
+// The tunnel's resizes, oldest first, each with the time when its tick began.
+fn listed_resizes(operator: TestClient, name: Str, began: Moment) -> List<Resize> {
+  listed = operator.get("/api/tunnels/{name}/resizes").json_at("items")
+  var resizes = List<Resize>()
+  for item in json.decode<List<ListedResize>>(listed).reversed() {
+    ListedResize { number, at, old_kbps, new_kbps, reason, peak_kbps, wanted_kbps, limited_by } =
+      item
+    expect number == resizes.size + 1 and (limited_by is none) == (wanted_kbps == new_kbps)
+    cut = limited_by.map(link => Cut { wanted_kbps, link })
     tick_began = began + (at - began).round_down(tick)
-    resize = Resize { at: tick_began, old_kbps, new_kbps, reason, peak_kbps }
-    expect number == i + 1 and resize == model.resizes()[i]
+    resizes.push(Resize { at: tick_began, old_kbps, new_kbps, reason, peak_kbps, cut })
+  }
+
+  resizes
+}
+
+fn expect_match(operator: TestClient, network: Network, began: Moment) {
+  for name, model in network.tunnels {
+    path = "/api/tunnels/{name}"
+    expect json.decode<Shown>(operator.get(path).body) == Shown {
+      router: model.router,
+      policy: model.policy,
+      reserved_kbps: model.reserved,
+      overflow_count: model.in_run.size,
+      links: model.links,
+      held_by: network.held_by(name),
+    }
+
+    samples = json.decode<List<ListedSample>>(operator.get("{path}/samples").json_at("items"))
+    expect samples.size == model.samples.size
+    for i, ListedSample { number, at, kbps, reserved_kbps } in samples.reversed() {
+      sample = Sample { at: began + (at - began).round_down(tick), kbps, reserved_kbps }
+      expect number == i + 1 and sample == model.samples[i]
+    }
+
+    expect listed_resizes(operator, name, began) == model.resizes
+  }
+
+  for name, capacity in network.capacities {
+    (shown, reserved) = (operator.get("/api/links/{name}"), network.reserved_on(name))
+    expect shown.int_at("capacity_kbps") == capacity and shown.int_at("reserved_kbps") == reserved
+    expect shown.int_at("free_kbps") == capacity - reserved
+  }
+}
+
+// The job may take the two tunnels in either order, so this follows the one that the server took.
+fn follow_job(operator: TestClient, edit network: Network, now: Moment, began: Moment) {
+  var other = copy network
+  for tunnel in TunnelName.all { network.notice(tunnel.name, now) }
+  for tunnel in TunnelName.all.reversed() { other.notice(tunnel.name, now) }
+  if other == network { return }
+  if other.tunnels.all((name, model) => listed_resizes(operator, name, began) == model.resizes) {
+    network = other
   }
 }
 
@@ -56,38 +97,47 @@ test "the server matches the slow model" (seed: u64) with scenarios {
     admin = log_in("admin")
     routers = Map.of(RouterName.all, router => (router.name, add_router(admin, router.name)))
     began = clock()
-    var models = Map<Text, Model>(), now = began, is_up = true
-    for event in busy_events(seed, 60) + [:tick(true)] {
+    var network = Network(), now = began, is_up = true
+    for event in busy_events(seed, 80) + [:tick(true)] {
       // The power stays off for as long as the job is to be late.
       if not is_up and event is not :tick(false) {
         start([])
         wait(100ms)
         is_up = true
-        for _, edit model in models { model.notice(now) }
+        follow_job(admin, edit network, now, began)
       }
 
       match event {
-        :configure(tunnel, router, setup) => {
+        :configure(tunnel, router, setup, choice) => {
           (name, policy) = (tunnel.name, setup.to_policy(tick))
-          if edit models.get(name) is some(model) {
-            expected = if model.change_settings(router.name, policy, now) { 200 } else { 409 }
-            expect put_settings(admin, name, router.name, policy).status() == expected
+          var body = json.object().put("router", router.name).put("policy", policy)
+          if choice.links() is some(links) { body = body.put("links", links) }
+          reply = if network.tunnels.has(name) {
+            admin.put("/api/tunnels/{name}", body.finish())
           } else {
-            expect post_tunnel(admin, name, router.name, policy).status() == 201
-            models[name] = Model(router.name, policy)
+            admin.post("/api/tunnels", body.put("name", name).finish())
           }
+
+          expect reply.status() == network.configure(name, router.name, policy, choice.links(), now)
+        }
+        :set_capacity(link, kbps) => {
+          reply = if network.capacities.has(link.name) {
+            put_capacity(admin, link.name, kbps)
+          } else {
+            post_link(admin, link.name, kbps)
+          }
+
+          expect reply.status() == network.set_capacity(link.name, kbps)
         }
         :sample(tunnel, kbps) => {
-          edit model = models.get(tunnel.name) else continue
-          receipt = post_sample(routers[model.router], tunnel.name, kbps)
-          expect model.add_sample(model.router, kbps, now)
-          expect receipt.int_at("number") == model.samples.size
-          expect receipt.int_at("reserved_kbps") == model.reserved
+          router = network.tunnels.get(tunnel.name)?.router else continue
+          receipt = post_sample(routers[router], tunnel.name, kbps)
+          expect network.add_sample(tunnel.name, router, kbps, now)
+          expect receipt.int_at("number") == network.tunnels[tunnel.name].samples.size
+          expect receipt.int_at("reserved_kbps") == network.tunnels[tunnel.name].reserved
         }
         :stray_sample(tunnel, router, kbps) => {
-          is_taken =
-            edit models.get(tunnel.name) is some(model) and model.add_sample(router.name, kbps, now)
-          expected = if is_taken { 201 } else { 404 }
+          expected = if network.add_sample(tunnel.name, router.name, kbps, now) { 201 } else { 404 }
           expect post_sample(routers[router.name], tunnel.name, kbps).status() == expected
         }
         :tick(is_job_on_time) => {
@@ -95,13 +145,10 @@ test "the server matches the slow model" (seed: u64) with scenarios {
           is_up = is_job_on_time
           wait(tick + 100ms)
           now += tick
-          for _, edit model in models {
-            model.pass(tick)
-            if is_up { model.notice(now) }
-          }
-
+          network.pass(tick)
           if is_up {
-            for name, model in models { expect_match(admin, name, model, began) }
+            follow_job(admin, edit network, now, began)
+            expect_match(admin, network, began)
           }
         }
       }
