@@ -3,7 +3,7 @@ import markup
 import time
 import server/http { Request, Response, SignedIn }
 import server/verbs { Verbs }
-import ./layout { number_cells, rows_per_page }
+import ./layout { link_anchor, number_cells, rows_per_page }
 import ./reservation { Resize }
 import ./state { database, Name, Sample, State, Tunnel }
 
@@ -21,7 +21,7 @@ fn show(_: SignedIn<Text>, request: Request, name: Name, cursors: Cursors) -> Re
 fn history(state: State, name: Str, cursors: Cursors) -> Html {
   """
     <p id="connection" role="status">Not live yet</p>
-    <section id="summary">{summary(state.tunnel(name))}</section>
+    <section id="summary">{summary(state, state.tunnel(name))}</section>
     <div class="history">
     <section id="samples"><h2>Samples</h2>{samples(state, name, cursors)}</section>
     <section id="resizes"><h2>Resizes</h2>{resizes(state, name, cursors)}</section>
@@ -30,7 +30,7 @@ fn history(state: State, name: Str, cursors: Cursors) -> Html {
     """
 }
 
-fn summary(tunnel: Tunnel) -> Html {
+fn summary(state: State, tunnel: Tunnel) -> Html {
   reservation = tunnel.reservation
   policy = reservation.policy
   interval: Html = if reservation.interval is some(open) {
@@ -39,16 +39,28 @@ fn summary(tunnel: Tunnel) -> Html {
     "No samples in it"
   }
 
+  held: Html = if state.held_by(tunnel) is some(link) {
+    "<div><dt>Held by</dt><dd>{link_anchor(link)}</dd></div>"
+  } else {
+    ""
+  }
+
   """
     <dl>
     <div><dt>Reserved</dt><dd>{reservation.kbps.with_commas()} kbit/s</dd></div>
     <div><dt>Overflow count</dt><dd>{reservation.overflow.length} of {policy.overflow_samples}</dd></div>
     <div><dt>This interval</dt><dd>{interval}</dd></div>
+    <div><dt>Links</dt><dd class="links">{path(tunnel)}</dd></div>
+    {held}
     </dl>
     <p>Router {tunnel.router}. From {policy.min_kbps.with_commas()} to {policy.max_kbps.with_commas()}
     kbit/s in steps of {policy.step_kbps.with_commas()}, adjusted every
     {policy.interval_seconds.with_commas()} s past a threshold of {policy.threshold_percent}%.</p>
     """
+}
+
+fn path(tunnel: Tunnel) -> List<Html> {
+  if tunnel.links.is_empty() { ["None"] } else { tunnel.links.map(link => link_anchor(link)) }
 }
 
 fn samples(state: State, name: Str, cursors: Cursors) -> Html {
@@ -90,7 +102,7 @@ fn resizes(state: State, name: Str, cursors: Cursors) -> Html {
   """
     <table>
     <tr><th>Time (UTC)</th><th class="number">Old (kbit/s)</th><th class="number">New</th>
-    <th class="number">Peak</th><th>Reason</th></tr>
+    <th class="number">Peak</th><th>Reason</th><th>Cut</th></tr>
     {page.items}
     </table>
     <nav>{links}</nav>
@@ -99,7 +111,13 @@ fn resizes(state: State, name: Str, cursors: Cursors) -> Html {
 
 fn resize_row(resize: Resize) -> Html {
   numbers = number_cells([resize.old_kbps, resize.new_kbps, resize.peak_kbps])
-  "<tr><td>{timestamp(resize.at)}</td>{numbers}<td>{resize.reason.name}</td></tr>"
+  shortfall: Html = if resize.cut is some(cut) {
+    "wanted {cut.wanted_kbps.with_commas()}, limited by {link_anchor(cut.link)}"
+  } else {
+    ""
+  }
+
+  "<tr><td>{timestamp(resize.at)}</td>{numbers}<td>{resize.reason.name}</td><td>{shortfall}</td></tr>"
 }
 
 // The links below one table. `starting_at` moves that table's cursor, and keeps the other's.

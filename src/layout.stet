@@ -9,8 +9,11 @@ pub const rows_per_page = 50
 const style: Html = embed "style.html"
 
 pub fn for_operator(title: Str, content: Html) -> Response {
-  log_out: Html = "<form method='post' action='/logout'><button>Log out</button></form>"
-  page.html(200, document(title, log_out, content))
+  controls: Html = """
+    <nav><a href='/'>Tunnels</a><a href='/links'>Links</a></nav>
+    <form method='post' action='/logout'><button>Log out</button></form>
+    """
+  page.html(200, document(title, controls, content))
 }
 
 pub fn for_anyone(status: u16, title: Str, content: Html) -> Response {
@@ -37,6 +40,18 @@ fn document(title: Str, controls: Html, content: Html) -> Html {
 
 pub fn number_cells(numbers: [Int]) -> List<Html> {
   numbers.map<Html>(number => "<td class='number'>{number.with_commas()}</td>")
+}
+
+pub fn tunnel_anchor(name: Str) -> Html { "<a href='/tunnels/{name}'>{name}</a>" }
+
+pub fn link_anchor(name: Str) -> Html { "<a href='/links/{name}'>{name}</a>" }
+
+// Where a list starts. "" is its first row.
+pub data ListCursor is http.Query { from: Text = "" }
+
+// Leads to a list's next page, if it has one.
+pub fn more(path: Str, next: Text?, noun: Str) -> Html {
+  if next is some(from) { "<a href='{path}?from={from}'>More {noun}</a>" } else { "" }
 }
 
 // A failure is JSON for the API, and a page for a browser.

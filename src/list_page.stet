@@ -2,12 +2,10 @@
 import markup
 import server/http { Request, Response, SignedIn }
 import server/verbs { Verbs }
-import ./layout { number_cells, rows_per_page }
+import ./layout { ListCursor, number_cells, rows_per_page, tunnel_anchor }
 import ./state { database, Tunnel }
 
 pub fn add_routes(edit router: http.Router<Text>) { router.read("GET /", list_tunnels) }
-
-data ListCursor is http.Query { from: Text = "" }
 
 fn list_tunnels(_: SignedIn<Text>, request: Request, cursor: ListCursor) -> Response {
   listed = database.read(request, state => {
@@ -18,12 +16,6 @@ fn list_tunnels(_: SignedIn<Text>, request: Request, cursor: ListCursor) -> Resp
     return layout.for_operator("Tunnels", "<p>No tunnels yet.</p>")
   }
 
-  more: Html = if listed.next is some(next) {
-    "<a href='/?from={next}'>More tunnels</a>"
-  } else {
-    ""
-  }
-
   layout.for_operator(
     "Tunnels",
     """
@@ -32,12 +24,12 @@ fn list_tunnels(_: SignedIn<Text>, request: Request, cursor: ListCursor) -> Resp
       <th class="number">Samples</th><th class="number">Resizes</th></tr>
       {listed.items}
       </table>
-      <nav>{more}</nav>
+      <nav>{layout.more("/", listed.next, "tunnels")}</nav>
       """,
   )
 }
 
 fn tunnel_row(name: Str, tunnel: Tunnel) -> Html {
   numbers = number_cells([tunnel.reservation.kbps, tunnel.sample_count, tunnel.resize_count])
-  "<tr><td><a href='/tunnels/{name}'>{name}</a></td><td>{tunnel.router}</td>{numbers}</tr>"
+  "<tr><td>{tunnel_anchor(name)}</td><td>{tunnel.router}</td>{numbers}</tr>"
 }

@@ -22,6 +22,7 @@ import ./accounts
 import ./history_page
 import ./intervals
 import ./layout
+import ./link_pages
 import ./links
 import ./list_page
 import ./live
@@ -33,6 +34,7 @@ fn add_routes(edit router: http.Router<Text>) {
   accounts.add_routes(edit router)
   list_page.add_routes(edit router)
   history_page.add_routes(edit router)
+  link_pages.add_routes(edit router)
   links.add_routes(edit router)
   live.add_routes(edit router)
   routers.add_routes(edit router)

@@ -1,6 +1,9 @@
 import server/scenarios { Reply, anonymous, wait }
 import ./policy { Policy }
-import ./helpers { log_in, post_sample, post_tunnel, usual, with_server, with_tunnel }
+import ./helpers {
+  hourly, log_in, post_link, post_on_links, post_sample, post_tunnel, put_capacity, put_links,
+  usual, with_links, with_server, with_tunnel,
+}
 
 // The address of the page's first link that has this text.
 fn link(shown: Reply, label: Str) -> Text {
@@ -40,10 +43,13 @@ test "a long list of tunnels comes in pages" with scenarios {
 // The text of each row in one of the page's sections, without its time.
 fn rows(shown: Reply, section: Str) -> List<Text> {
   (table, _) = (shown.body.cut_text(`id="` + section + `"`).1 else "").cut_text("</section>")
-  table.split_text("</time>").list()[1..].map(rest => {
-    cells = rest.cut_text("</tr>").0.split('<').map<Text>(part => part.cut('>').1 else "")
-    cells.filter(cell => not cell.is_blank()).join(" | ")
-  })
+  table.split_text("</time>").list()[1..].map(rest => texts(rest.cut_text("</tr>").0))
+}
+
+// The text that follows each tag.
+fn texts(html: Str) -> Text {
+  cells = html.split('<').map<Text>(part => part.cut('>').1 else "")
+  cells.filter(cell => not cell.is_blank()).join(" | ")
 }
 
 test "a tunnel's page shows its samples and resizes, newest first" with scenarios {
@@ -102,5 +108,72 @@ test "samples and resizes are paged separately" with scenarios {
 
     back = admin.get(path + link(oldest, "Newest samples"))
     expect rows(back, "samples").size == 50 and rows(back, "resizes").size == 1
+  })
+}
+
+// The text of each row below the headings, on a page that has one table.
+fn table_rows(shown: Reply) -> List<Text> {
+  shown.body.split_text("<tr").list()[2..].map(rest => texts(rest.cut_text("</tr>").0))
+}
+
+fn figures(shown: Reply) -> Text {
+  texts((shown.body.cut_text("<dl>").1 else "").cut_text("</dl>").0)
+}
+
+test "the pages show a link's figures, a cut, and which link holds a tunnel" with scenarios {
+  with_links([("core", 10_400), ("wide", 50_000)], (admin, ams1) => {
+    links_path = link(admin.get("/"), "Links")
+    expect admin.get("/links/core").contains("No tunnels yet.")
+    _ = post_on_links(admin, "b", ["wide", "core"])
+    _ = post_on_links(admin, "a", ["core"])
+    _ = post_on_links(admin, "alone", [])
+    for kbps in [4200, 5100, 4800] { _ = post_sample(ams1, "a", kbps) }
+    for _ in 0..7 { _ = post_sample(ams1, "b", 5900) }
+
+    links = admin.get(links_path)
+    expect table_rows(links) == ["core | 10,400 | 10,000 | 400", "wide | 50,000 | 4,500 | 45,500"]
+    core = admin.get(link(links, "core"))
+    expect figures(core)
+      == "Capacity | 10,400 kbit/s | Reserved | 10,000 kbit/s | Free | 400 kbit/s"
+    expect table_rows(core) == ["a | 5,500", "b | 4,500 | held by this link"]
+
+    b = admin.get(link(core, "b"))
+    expect figures(b).ends_with("Links | wide | core | Held by | core")
+    expect rows(b, "resizes")
+      == ["1,000 | 4,500 | 5,900 | overflow | wanted 6,000, limited by  | core"]
+    expect table_rows(admin.get(link(b, "wide"))) == ["b | 4,500"]
+    expect figures(admin.get("/tunnels/alone")).ends_with("Links | None")
+
+    _ = put_capacity(admin, "core", 12_000)
+    _ = put_links(admin, "a", [])
+    expect figures(admin.get("/tunnels/b")).ends_with("Links | wide | core")
+    expect table_rows(admin.get("/links/core")) == ["b | 4,500"]
+
+    expect admin.get("/links/unknown").status() == 404
+    for path in [links_path, "/links/core"] {
+      for outsider in [anonymous(), ams1] {
+        expect outsider.get(path).header("location") == "/login"
+      }
+    }
+  })
+}
+
+test "long lists of links, and of a link's tunnels, come in pages by name" with scenarios {
+  with_links([], (admin, _) => {
+    expect admin.get("/links").contains("No links yet.")
+    for i in 1..=51 { _ = post_link(admin, "link-{i.zero_pad(2)}", 99_000) }
+    for i in reverse 1..=51 {
+      _ = post_on_links(admin, "tunnel-{i.zero_pad(2)}", ["link-01"])
+    }
+
+    for (path, noun, last_row) in [
+      ("/links", "link", "link-51 | 99,000 | 0 | 99,000"),
+      ("/links/link-01", "tunnel", "tunnel-51 | 1,000"),
+    ] {
+      first = admin.get(path)
+      expect table_rows(first).size == 50 and table_rows(first)[0].starts_with("{noun}-01")
+      second = admin.get(link(first, "More {noun}s"))
+      expect table_rows(second) == [last_row] and not second.contains("More")
+    }
   })
 }

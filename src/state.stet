@@ -25,11 +25,12 @@ pub data Tunnel {
   links: Path = [],
 }
 
-pub data TunnelIndexes { interval_ends: store.Due }
+pub data TunnelIndexes { interval_ends: store.Due, link: store.Index<Text> }
 
 pub TunnelIndexes is store.Indexes<Text, Tunnel> {
   fn add_keys(edit self, _name: Text, tunnel: Tunnel) {
     @interval_ends.add(tunnel.reservation.interval?.ends_at)
+    for link in tunnel.links { @link.add(link) }
   }
 }
 
