@@ -1,7 +1,9 @@
 // The links, and what's reserved on them.
 part of state
 
-pub data Link { capacity_kbps: Kbps, reserved_kbps: Kbps = 0 } where reserved_kbps <= capacity_kbps
+// `revision` rises with each edit, so that an open page hears even of one that's soon undone.
+pub data Link { capacity_kbps: Kbps, reserved_kbps: Kbps = 0, revision: Size = 0 }
+  where reserved_kbps <= capacity_kbps
 
 pub fn Link.free_kbps(self) -> Kbps { @capacity_kbps - @reserved_kbps }
 
@@ -35,7 +37,7 @@ pub fn State.set_capacity(edit self, name: Str, capacity_kbps: Kbps) {
 
   link = @link(name)
   if capacity_kbps < link.reserved_kbps { fail overfilled(name) }
-  @links.put(name, Link { ..link, capacity_kbps })
+  @links.put(name, Link { ..link, capacity_kbps, revision: link.revision + 1 })
 }
 
 // The link of a saved path that has the least free, or the first of those that tie.
@@ -71,7 +73,8 @@ fn State.move_reservation(edit self, kbps: Kbps, from: Path, to: Path) {
 fn State.add_to_links(edit self, path: Path, kbps: Int) {
   for name in path {
     link = @saved_link(name)
-    @links.put(name, Link { ..link, reserved_kbps: link.reserved_kbps + kbps })
+    reserved_kbps = link.reserved_kbps + kbps
+    @links.put(name, Link { ..link, reserved_kbps, revision: link.revision + 1 })
   }
 }
 

@@ -14,19 +14,16 @@ data Cursors is http.Query { samples: Text = "", resizes: Text = "" }
 
 fn show(_: SignedIn<Text>, request: Request, name: Name, cursors: Cursors) -> Response {
   content = database.read(request, state => history(state, name, cursors))
-  layout.for_operator(name, content)
+  layout.for_operator(name, layout.live_sections(content))
 }
 
-// live.js replaces each section that has an id.
 fn history(state: State, name: Str, cursors: Cursors) -> Html {
   """
-    <p id="connection" role="status">Not live yet</p>
     <section id="summary">{summary(state, state.tunnel(name))}</section>
     <div class="history">
     <section id="samples"><h2>Samples</h2>{samples(state, name, cursors)}</section>
     <section id="resizes"><h2>Resizes</h2>{resizes(state, name, cursors)}</section>
     </div>
-    <script type="module" src="/live.js"></script>
     """
 }
 

@@ -38,6 +38,15 @@ fn document(title: Str, controls: Html, content: Html) -> Html {
     """
 }
 
+// Keeps these sections up to date. live.js replaces each one that has an id.
+pub fn live_sections(sections: Html) -> Html {
+  """
+    <p id="connection" role="status">Not live yet</p>
+    {sections}
+    <script type="module" src="/live.js"></script>
+    """
+}
+
 pub fn number_cells(numbers: [Int]) -> List<Html> {
   numbers.map<Html>(number => "<td class='number'>{number.with_commas()}</td>")
 }

@@ -38,7 +38,7 @@ fn link_row(name: Str, link: Link) -> Html {
 
 fn show(_: SignedIn<Text>, request: Request, name: Name, cursor: ListCursor) -> Response {
   content = database.read(request, state => sections(state, name, cursor))
-  layout.for_operator("Link {name}", content)
+  layout.for_operator("Link {name}", layout.live_sections(content))
 }
 
 fn sections(state: State, name: Str, cursor: ListCursor) -> Html {
@@ -59,7 +59,7 @@ fn summary(link: Link) -> Html {
 }
 
 // The tunnels that a link's page shows, with their names.
-fn page_of_tunnels(state: State, link: Str, cursor: ListCursor) -> store.Page<(Text, Tunnel)> {
+pub fn page_of_tunnels(state: State, link: Str, cursor: ListCursor) -> store.Page<(Text, Tunnel)> {
   by_name = state.tunnels.all_with_key(it => it.link, link)
   by_name.page<(Text, Tunnel)>(cursor.from, rows_per_page, (name, tunnel) => (name, tunnel))
 }

@@ -1,4 +1,4 @@
-// Runs on a tunnel's page. See live.stet.
+// Runs on a tunnel's page or a link's. See live.stet.
 const connection = document.getElementById("connection");
 const outOfDate = "Out of date. Trying again…";
 let events = null;
@@ -50,7 +50,7 @@ function connect() {
   clearTimeout(renewal);
   if (document.hidden) return;
 
-  events = new EventSource(`/api${location.pathname}/events`);
+  events = new EventSource(`/api${location.pathname}/events${location.search}`);
   events.addEventListener("changed", refresh);
   events.addEventListener("error", () => {
     connection.textContent = outOfDate;

@@ -1,4 +1,4 @@
-// Opens history pages in stand-in tabs, and checks that they keep up. live_page.sh runs this.
+// Opens tunnels' and links' pages in stand-in tabs, and checks that they keep up. live_page.sh runs this.
 import assert from "node:assert/strict";
 import { spawn } from "node:child_process";
 import { once } from "node:events";
@@ -16,9 +16,9 @@ async function start() {
   assert.match(String(first), /^ready/);
 }
 
-async function post(path, caller, body) {
+async function post(path, caller, body, method = "POST") {
   const headers = { "content-type": "application/json", connection: "close", ...caller };
-  const reply = await fetch(site + path, { method: "POST", headers, body: JSON.stringify(body) });
+  const reply = await fetch(site + path, { method, headers, body: JSON.stringify(body) });
   assert.ok(reply.ok, `${path} got ${reply.status}`);
   return reply;
 }
@@ -98,6 +98,31 @@ await check("an-older-page-keeps-its-place", async (tab, sample, name) => {
   await untilShown(older, "summary", "Peak of 451");
   assert.equal(older.contents("samples"), before);
   older.setHidden(true);
+});
+
+await check("a-hold-comes-and-goes-on-both-pages", async (tab, sample, name) => {
+  const { policy } = await (await fetch(`${site}/api/tunnels/${name}`, { headers: session })).json();
+  await post("/api/links", session, { name: "core", capacity_kbps: 5100 });
+  const onCore = { router: "r", policy, links: ["core"] };
+  for (let n = 0; n < 50; n++) await post("/api/tunnels", session, { name: `${n}`, ...onCore });
+  await post(`/api/tunnels/${name}`, session, onCore, "PUT");
+
+  // Its name comes after those, so it's on the link's second page.
+  const first = await Tab.open(`${site}/links/core`, session, 10_000);
+  const second = await Tab.open(site + first.contents("tunnels").match(/href='([^']+)'>More/)[1], session, 10_000);
+  await untilLive(second);
+  await sample(451);
+  await untilShown(tab, "summary", "Held by");
+  await untilShown(second, "tunnels", "held by this link");
+
+  await post("/api/links/core", session, { capacity_kbps: 5200 }, "PUT");
+  await until("the tunnel's page drops the hold", () => !tab.contents("summary").includes("Held by"));
+  await untilShown(first, "summary", "<dd>100 kbit/s</dd>");
+
+  for (const _ of [1, 2]) await postSample("0", 451);
+  await untilShown(tab, "summary", "Held by");
+  await untilShown(first, "tunnels", ">200<");
+  for (const page of [first, second]) page.setHidden(true);
 });
 
 await check("a-hidden-tab-disconnects-and-catches-up", async (tab, sample) => {

@@ -103,10 +103,11 @@ export class Tab {
     const script = await send(html.match(/<script type="module" src="([^"]+)"/)[1]);
     assert.match(script.headers.get("content-type"), /^text\/javascript/);
 
+    const { pathname, search } = new URL(href);
     tab.document = new Document(html);
     vm.runInNewContext(`"use strict";${await script.text()}`, {
       document: tab.document,
-      location: { href, pathname: new URL(href).pathname, reload: () => void (tab.reloads += 1) },
+      location: { href, pathname, search, reload: () => void (tab.reloads += 1) },
       fetch: (address, options) => tab.fetchPage(() => send(address, options), options),
       setTimeout: (callback, ms) => (ms <= longestTimer ? setTimeout(callback, ms / SPEED) : null),
       clearTimeout,
