@@ -1,6 +1,7 @@
 // Tunnels that share links, as the API shows them.
 import json
-import server/scenarios { Reply, TestClient, wait }
+import tasks
+import server/scenarios { Reply, TestClient, kill, start, wait }
 import ./helpers {
   hourly, post_link, post_on_links, post_sample, post_tunnel, put_capacity, put_links, put_settings,
   with_links,
@@ -164,3 +165,72 @@ test "a path is up to 16 different links that exist" with scenarios {
     expect post_on_links(admin, "new", longest).json_at("links") == json.encode(longest)
   })
 }
+
+// Creates the tunnels t0, t1 and so on, and returns their names.
+fn add_tunnels(operator: TestClient, count: Size, links: List<Text>, policy: Policy) -> List<Text> {
+  names = List.filled_by<Text>(count, i => "t{i}")
+  for name in names {
+    expect post_on_links(operator, name, links, policy).status() == 201
+  }
+
+  names
+}
+
+test "fifty tunnels race for ten tunnels' room, and a crash changes nothing" with scenarios {
+  with_links([("core", 60_000)], (admin, ams1) => {
+    names = add_tunnels(admin, 50, ["core"], eager)
+    _ = tasks.map(names, name => post_sample(ams1, name, 2000))
+    after_race = names.map(name => standing(admin, name))
+    expect after_race.count(it => it == (2000, 0, "null")) == 10
+    expect after_race.count(it => it == (1000, 1, `"core"`)) == 40
+    expect figures(admin, "core") == (60_000, 0)
+
+    kill()
+    start([])
+    expect names.map(name => standing(admin, name)) == after_race
+    expect figures(admin, "core") == (60_000, 0)
+  })
+}
+
+test "intervals that end together share out the room that's left" with scenarios {
+  with_links([("core", 7500)], (admin, ams1) => {
+    names = add_tunnels(admin, 5, ["core"], Policy { ..hourly, interval_seconds: 60 })
+    for name in names { _ = post_sample(ams1, name, 2000) }
+    kill()
+    wait(2m)
+    start([])
+    wait(1s)
+    expect names.map(name => standing(admin, name).0).sorted() == [1000, 1000, 1500, 2000, 2000]
+    expect figures(admin, "core") == (7500, 0)
+  })
+}
+
+// Each of these wants some of core's last 1,500.
+fn contend(operator: TestClient, router: TestClient, contender: Int) -> Reply {
+  match contender {
+    0 => post_sample(router, "t0", 2000)
+    1 => post_on_links(operator, "new", ["core"])
+    2 => put_links(operator, "mover", ["core"])
+    else => put_capacity(operator, "core", 2000)
+  }
+}
+
+test "whatever fails as samples and operators race for a link, its total is true" with scenarios {
+  set_time_limit(5m)
+  with_links([("core", 2500), ("spare", 9000)], (admin, ams1) => {
+    _ = add_tunnels(admin, 1, ["spare", "core"], eager)
+    _ = post_on_links(admin, "mover", ["spare"])
+    _ = simulate(() => tasks.map_index(4, i => contend(admin, ams1, i)))
+
+    tunnels = json.decode<List<Crossing>>(admin.get("/api/tunnels").json_at("items"))
+    for link in ["core", "spare"] {
+      total = tunnels.filter(it => it.links.has(link)).sum(it => it.reserved_kbps)
+      shown = admin.get("/api/links/{link}")
+      expect shown.int_at("reserved_kbps") == total and total <= shown.int_at("capacity_kbps")
+    }
+
+    expect resizes(admin, "t0").size == if standing(admin, "t0").0 == 1000 { 0 } else { 1 }
+  })
+}
+
+data Crossing is json.Json { links: List<Text>, reserved_kbps: Int }
