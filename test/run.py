@@ -1,53 +1,15 @@
 #!/usr/bin/env python3
 # Runs the built server, for what a simulation can't show: real sockets, files and time, and a long
 # history. SAMPLES sets how many samples it posts under load.
-import http.client
-import json
 import os
-import subprocess
 import time
 from concurrent.futures import ThreadPoolExecutor
+
+from client import Client, log_in, start
 
 SAMPLES = int(os.environ.get("SAMPLES", 2000))
 ROUTERS = 16
 LARGEST_KBPS = 10**12
-
-
-class Client:
-    def __init__(self, headers):
-        self.headers = {"content-type": "application/json", **headers}
-        self.connection = http.client.HTTPConnection("127.0.0.1", int(os.environ["PORT"]), timeout=60)
-
-    def send(self, path, body=None, headers={}):
-        method, text = ("GET", None) if body is None else ("POST", json.dumps(body))
-        self.connection.request(method, path, text, {**self.headers, **headers})
-        reply = self.connection.getresponse()
-        assert reply.status < 300, (path, reply.status, reply.read())
-        return reply
-
-    def json(self, path, body=None, headers={}):
-        return json.load(self.send(path, body, headers))
-
-    def oldest_first(self, path):
-        items, cursor = [], ""
-        while cursor is not None:
-            page = self.json(f"{path}?limit=1000&from={cursor}")
-            items += page["items"]
-            cursor = page["next"]
-        return items[::-1]
-
-
-def start():
-    settings = {**os.environ, "ADMIN_NAME": "admin", "ADMIN_PASSWORD": "a long password"}
-    with open("server.log", "a") as log:
-        server = subprocess.Popen([os.environ["PROGRAM"]], env=settings, stdout=subprocess.PIPE, stderr=log)
-    assert server.stdout.readline().startswith(b"ready"), open("server.log").read()
-    return server
-
-
-def log_in():
-    reply = Client({}).send("/api/login", {"name": "admin", "password": "a long password"})
-    return {"cookie": reply.getheader("set-cookie").split(";")[0]}
 
 
 def add_tunnel(operator, name, interval_seconds, overflow_samples):
