@@ -4,7 +4,19 @@ part of state
 
 spec fn State.is_valid(self) -> Bool { @has_no_gaps() and @resizes_connect() and @runs_are_real() }
 
-pub proof fn new_state_is_valid() { claim State {}.is_valid() }
+pub proof fn new_state_is_valid() { claim State {}.is_valid() and State {}.links_add_up() }
+
+// Each link's total is the sum of the reservations that cross it, which is within its capacity.
+spec fn State.links_add_up(self) -> Bool {
+  every name: Text {
+    total = @tunnels.sum(tunnel => tunnel.reserved_on(name))
+    if @links.row(name) is some(link) {
+      link.reserved_kbps == total and total <= link.capacity_kbps
+    } else {
+      total == 0
+    }
+  }
+}
 
 // A tunnel's samples and resizes are numbered from 1 to its counts, and there are no others.
 spec fn State.has_no_gaps(self) -> Bool {
@@ -58,13 +70,16 @@ spec fn State.ends_with_run(self, name: Str, length: Int, reserved: Int, peak: I
   }
 }
 
-// Whether each resize that was saved since `before` has one of the spec's two causes.
+// Whether each resize that was saved since `before` has one of the spec's two causes, and has taken
+// all of the room that it needed and could get.
 spec fn State.has_causes(self, before: State, now: Moment) -> Bool {
   every name: Text {
     every number: Int {
       if before.resizes.row((name, number)) is none
           and @resizes.row((name, number)) is some(resize) {
-        before.tunnels.row(name) is some(was) and @is_cause(name, was, resize, now)
+        before.tunnels.row(name) is some(was)
+          and @is_cause(name, was, resize, now)
+          and before.is_enough(was, resize)
       }
     }
   }
@@ -81,4 +96,17 @@ spec fn State.is_cause(self, name: Str, was: Tunnel, resize: Resize, now: Moment
     :overflow => @tunnels.row(name)?.sample_count == was.sample_count + 1
       and @ends_with_run(name, policy.overflow_samples, resize.old_kbps, resize.peak_kbps)
   }
+}
+
+// Whether the wanted size carries the peak or is the largest allowed, and the resize reaches it
+// unless one more step would overfill the link that it names. `self` is from before the change.
+spec fn State.is_enough(self, was: Tunnel, resize: Resize) -> Bool {
+  policy = was.reservation.policy
+  wanted = resize.cut?.wanted_kbps else resize.new_kbps
+  (wanted >= resize.peak_kbps or wanted + policy.step_kbps > policy.max_kbps)
+    and if resize.cut is some(cut) {
+      resize.old_kbps < resize.new_kbps < wanted
+        and crosses(was.links, cut.link)
+        and resize.new_kbps + policy.step_kbps > was.reservation.kbps + @free_on(cut.link)
+    }
 }

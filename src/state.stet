@@ -65,8 +65,9 @@ pub fn State.add_tunnel(
   now: Moment,
   links: Path = [],
 ) {
-  claim succeeds == ((old @tunnels).row(name) is none)
-  claim if succeeds { @has_settings(name, router, policy) }
+  claim succeeds
+    == ((old @tunnels).row(name) is none and (old self).has_room(policy.lowest(), [], links))
+  claim if succeeds { @has_settings(name, router, policy, links) }
   claim @tunnels.differs_only_at(old @tunnels, name)
 
   @check_links_exist(links)
@@ -88,9 +89,20 @@ pub fn State.change_settings(
   now: Moment,
   links: Path? = none,
 ) {
-  // They're refused only if they don't allow the size that the tunnel has by now.
-  claim succeeds == (@tunnels.row(name) is some(tunnel) and policy.allows(tunnel.reservation.kbps))
-  claim if succeeds { @has_settings(name, router, policy) }
+  // They're refused only if they don't allow the size that the tunnel has by now, or their links
+  // can't take it.
+  claim succeeds
+    == ((old @tunnels).row(name) is some(was)
+      and @tunnels.row(name) is some(tunnel)
+      and policy.allows(tunnel.reservation.kbps)
+      and if links is some(path) {
+        (old self).has_room(tunnel.reservation.kbps, was.links, path)
+      })
+
+  claim if succeeds and (old @tunnels).row(name) is some(was) {
+    @has_settings(name, router, policy, links else was.links)
+  }
+
   claim @tunnels.differs_only_at(old @tunnels, name)
 
   @end_interval(name, now)
@@ -114,7 +126,7 @@ pub fn State.change_settings(
 pub fn State.end_interval(edit self, name: Str, now: Moment) {
   claim if (old @tunnels).row(name) is some(was) {
     succeeds
-      and @has_settings(name, was.router, was.reservation.policy)
+      and @has_settings(name, was.router, was.reservation.policy, was.links)
       and @tunnels.row(name) is some(tunnel)
       and not tunnel.reservation.is_interval_over(now)
   }
@@ -131,7 +143,7 @@ pub fn State.add_sample(edit self, name: Str, router: Str, kbps: Kbps, now: Mome
   claim if succeeds and (old @tunnels).row(name) is some(was) {
     @tunnels.row(name)?.sample_count == was.sample_count + 1
       and @samples.row((name, was.sample_count + 1))?.kbps == kbps
-      and @has_settings(name, router, was.reservation.policy)
+      and @has_settings(name, router, was.reservation.policy, was.links)
   }
 
   claim @tunnels.differs_only_at(old @tunnels, name)
@@ -158,6 +170,10 @@ fn not_its_tunnel() -> error.Error { error.not_found("this router has no such tu
 
 // Saves a tunnel after one step, along with the resize that the step made.
 fn State.save(edit self, name: Str, take tunnel: Tunnel, resize: Resize?) {
+  proved require if resize is some(made) {
+    every link in tunnel.links { made.new_kbps - made.old_kbps <= @free_on(link) }
+  }
+
   if resize is some(made) {
     tunnel.resize_count += 1
     @resizes.insert((name, tunnel.resize_count), made)
@@ -167,10 +183,18 @@ fn State.save(edit self, name: Str, take tunnel: Tunnel, resize: Resize?) {
   @tunnels.put(name, tunnel)
 }
 
-spec fn State.has_settings(self, name: Str, router: Str, policy: Policy) -> Bool {
+spec fn State.has_settings(self, name: Str, router: Str, policy: Policy, links: Path) -> Bool {
   @tunnels.row(name) is some(tunnel)
     and tunnel.router == router
     and tunnel.reservation.policy == policy
+    and tunnel.links == links
+}
+
+// Whether each link of `to` exists, and is on `from` already or has `kbps` free.
+spec fn State.has_room(self, kbps: Kbps, from: Path, to: Path) -> Bool {
+  every link in to {
+    @links.row(link) is not none and (crosses(from, link) or kbps <= @free_on(link))
+  }
 }
 
 pub State is saved_state.Stored {
@@ -290,6 +314,7 @@ pub State is saved_state.Stored {
     if not tx.skips_proof {
       proved require if before.is_valid() { after.is_valid() }
       proved require if before.is_valid() { after.has_causes(before, tx.now) }
+      proved require if before.links_add_up() { after.links_add_up() }
     }
   }
 }
