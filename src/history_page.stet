@@ -57,7 +57,11 @@ fn summary(state: State, tunnel: Tunnel) -> Html {
 }
 
 fn path(tunnel: Tunnel) -> List<Html> {
-  if tunnel.links.is_empty() { ["None"] } else { tunnel.links.map(link => link_anchor(link)) }
+  if tunnel.links.is_empty() {
+    ["None"]
+  } else {
+    tunnel.links.map<Html>(link => "{link_anchor(link)} ")
+  }
 }
 
 fn samples(state: State, name: Str, cursors: Cursors) -> Html {
