@@ -1,6 +1,6 @@
 # Tunnel Auto-Bandwidth Console
 
-An HTTP service that keeps each tunnel's bandwidth reservation in line with its traffic. Routers post samples. At the end of each interval, the reservation moves to the interval's highest sample, rounded up to the tunnel's step, if that's a change of more than the threshold. A run of samples above the reservation resizes it at once. Operators browse each tunnel's samples and resizes on a page that updates live. NOTES.md has the finer rules.
+An HTTP service that keeps each tunnel's bandwidth reservation in line with its traffic. Routers post samples. At the end of each interval, the reservation moves to the interval's highest sample, rounded up to the tunnel's step, if that's a change of more than the threshold. A run of samples above the reservation resizes it at once. Tunnels can share links, and a rise is cut to what its links have room for. Operators browse each tunnel's samples and resizes, and each link's tunnels, on pages that update live. NOTES.md has the finer rules.
 
 ## Running it
 
@@ -9,10 +9,11 @@ An HTTP service that keeps each tunnel's bandwidth reservation in line with its 
 
 It listens on `HOST` and `PORT` (127.0.0.1:8080), and keeps its data in `DATA` (data/). The admin is created at the first start. To serve other machines, put it behind a proxy that does TLS, and set `STET_BEHIND_PROXY=https` and `HOSTS` to its name.
 
-Log in, create a tunnel, make a key for its router, and post three samples:
+Log in, create a link and a tunnel on it, make a key for its router, and post three samples:
 
     curl 127.0.0.1:8080/api/login -c tmp/cookies --json '{"name": "admin", "password": "a long password"}'
-    curl 127.0.0.1:8080/api/tunnels -b tmp/cookies --json '{"name": "ams-fra", "router": "ams1", "policy": {
+    curl 127.0.0.1:8080/api/links -b tmp/cookies --json '{"name": "core", "capacity_kbps": 10000}'
+    curl 127.0.0.1:8080/api/tunnels -b tmp/cookies --json '{"name": "ams-fra", "router": "ams1", "links": ["core"], "policy": {
       "min_kbps": 1000, "max_kbps": 100000, "step_kbps": 500,
       "threshold_percent": 10, "interval_seconds": 300, "overflow_samples": 3}}'
     KEY=$(curl -s 127.0.0.1:8080/api/routers/ams1/keys -b tmp/cookies --json '{}' | sed 's/.*"key":"\([^"]*\)".*/\1/')
@@ -20,7 +21,9 @@ Log in, create a tunnel, make a key for its router, and post three samples:
       curl 127.0.0.1:8080/api/tunnels/ams-fra/samples -H "Authorization: Bearer $KEY" --json "{\"kbps\": $kbps}"
     done
 
-The third reply is `{"number":3,"reserved_kbps":5500}`. Open http://127.0.0.1:8080 to see the history.
+The third reply is `{"number":3,"reserved_kbps":5500}`. Open http://127.0.0.1:8080 to see the history, and /links to see the links.
+
+Data from before there were links opens as it is. Once a link has been created, the older build refuses the data, so take a backup first if you may go back.
 
 ## The API
 
@@ -29,26 +32,32 @@ The third reply is `{"number":3,"reserved_kbps":5500}`. Open http://127.0.0.1:80
 | `POST /api/tunnels/:name/samples` | The tunnel's router | Takes `kbps`, and replies with the reservation. Send a new `Idempotency-Key` header with each sample. A retry that has the same one isn't counted twice, if it comes within a day and uses the same router key |
 | `POST /api/login` | Anyone | Takes `name` and `password`, and sets a cookie |
 | `GET`, `POST /api/tunnels` | Operators | Lists the tunnels, or creates one |
-| `GET`, `PUT /api/tunnels/:name` | Operators | Shows a tunnel, or replaces its `router` and `policy` |
+| `GET`, `PUT /api/tunnels/:name` | Operators | Shows a tunnel, or replaces its `router` and `policy`, and its `links` if they're given |
 | `GET /api/tunnels/:name/samples`, `/resizes` | Operators | Lists its history, newest first |
-| `GET /api/tunnels/:name/events` | Operators | Sends a server-sent event, `changed`, when the tunnel changes |
+| `GET /api/tunnels/:name/events` | Operators | Sends a server-sent event, `changed`, when the tunnel or one of its links changes |
+| `GET`, `POST /api/links` | Operators | Lists the links, or creates one from `name` and `capacity_kbps` |
+| `GET`, `PUT /api/links/:name` | Operators | Shows a link with its `reserved_kbps` and `free_kbps`, or replaces its `capacity_kbps` |
+| `GET /api/links/:name/events` | Operators | Sends `changed` when the link changes, or a tunnel on its page, or one of that tunnel's links. Takes the page's `from` |
 | `GET`, `POST /api/routers/:name/keys` | Operators | Lists a router's keys, or makes one, which is shown only once. Takes an optional `label`, and needs `password` ten minutes after logging in |
 | `DELETE /api/routers/:name/keys/:id` | Operators | Revokes a key |
 | `POST /api/password` | Operators | Takes `old_password` and `password` |
 | `GET`, `POST /api/operators` | The admin | Lists the operators, or adds one from `name` and `password` |
 | `DELETE /api/operators/:id` | The admin | Removes an operator |
 
-Lists of tunnels and history take `limit` (100, and at most 1,000) and `from`, which is the previous page's `next`. All numbers are whole. Bandwidth goes up to 10^12 kbit/s, a threshold to 10,000%, an interval to 366 days, and a run to 10^9 samples.
+A tunnel's `links` lists up to 16 links. A request that would overfill one gets 409, with the error `link_full` and the link's name in its message. A tunnel's `held_by` is the link that's keeping it from growing, or null. A resize's `wanted_kbps` is its size before any cut, and its `limited_by` is the link that cut it, or null.
+
+Lists of tunnels, links and history take `limit` (100, and at most 1,000) and `from`, which is the previous page's `next`. All numbers are whole. Bandwidth goes up to 10^12 kbit/s, a threshold to 10,000%, an interval to 366 days, and a run to 10^9 samples.
 
 ## What's proved, and what's tested
 
 Proved, assuming that the store's library works as documented:
 - A reservation is always within its tunnel's limits, and a multiple of its step. A new tunnel starts at the lowest such size.
-- An interval that has ended resizes the tunnel exactly when the change is past the threshold. A sample resizes it exactly when it completes an overflow run and there's room to grow. New settings never resize it.
-- The new size is the smallest allowed one that carries the highest sample, or else the largest allowed. An overflow never shrinks a reservation, and an interval never shrinks one below its highest sample.
+- An interval that has ended resizes the tunnel exactly when the change, after any cut, is past the threshold. A sample resizes it exactly when it completes an overflow run, and its maximum and its links leave room for a step. New settings never resize it.
+- The wanted size is the smallest allowed one that carries the highest sample, or else the largest allowed. The new size is the same, unless it's a rise that doesn't fit. Then it's the largest that does, and the resize has the wanted size and the tightest link. An overflow never shrinks a reservation, and an interval never shrinks one below its highest sample.
+- A tunnel's tightest link is the one with the least free, or the first on a tie. It holds the tunnel exactly when the overflow count is above 0 and the maximum allows another step, but one of its links has no room for that.
 - The overflow count resets at each resize and at each sample that doesn't exceed the reservation, and rises by one at any other sample.
 - A sample's interval ends at the next time that's a whole number of intervals after the last one ended, the tunnel was created, or the length was changed. If the clock has been set back to before that, a full interval starts with the sample. This is for a clock within 9,000 years of 1970.
-- The code that changes the data takes every sample from a tunnel's own router, and gives any other router the same refusal as for a tunnel that doesn't exist. It refuses a new tunnel only if the name is taken, and a tunnel's new settings only if they don't allow its reservation. That the routes add no wrong refusals of their own is only tested.
+- The code that changes the data takes every sample from a tunnel's own router, and gives any other router the same refusal as for a tunnel that doesn't exist. It refuses a new tunnel or link only if the name is taken, a tunnel's new settings only if they don't allow its reservation, and a capacity only if it's below what's reserved. Beyond that, it refuses a tunnel's links just when one is unknown, or is new to it and has no room for it. That the routes add no wrong refusals of their own is only tested.
 - A sample's route succeeds only once it has added the amount that was posted, to the tunnel that was named, for the router whose key was used.
 
 Proved for every route and job, and also checked at every save:
@@ -56,19 +65,24 @@ Proved for every route and job, and also checked at every save:
 - Each resize is recorded once, with its own sizes, reason and peak, and the time of its save. There are no other records.
 - Each saved sample is counted by its tunnel and has acted on its reservation. It has the time of its save, and the size that it was compared with.
 - History is never edited or removed.
+- A link's total moves by just as much as its tunnels' reservations, and no rise, new tunnel, new path or new capacity takes it over its capacity. A tunnel is put only on links that exist, and a link is never removed.
 
 Proved of the whole history, starting from an empty store. Nothing checks these as the server runs, or of data that an earlier build saved:
+- Each link's total is exactly the sum of the reservations that cross it, and is within its capacity.
 - A tunnel's samples and resizes are numbered from 1 with no gaps. Each resize starts from the size where the one before ended, and the last ends at the reservation.
 - When an overflow is recorded, a full run of the latest saved samples were all above the old size. When an interval's resize is recorded, that interval has ended, and the change is past the threshold.
+- A resize falls short of the wanted size only if one more step would have overfilled the link that it names.
 
 The proofs begin once a request has been signed in and read, and end at what's handed to the store. They don't cover a call that panics, or a save that fails.
 
 Only tested:
-- That a job acts on each interval when it ends, that the routes pass on an operator's settings as they were sent, and that the API lists what was saved. The running server is compared with a slow model of the spec, over two tunnels, changes of settings and power failures.
+- That a job acts on each interval when it ends, that the routes pass on an operator's settings as they were sent, and that the API lists what was saved. The running server is compared with a slow model of the spec, over two tunnels, two links, changes of settings and power failures.
 - That intervals end at least a full interval apart, in real time, however the clock is set back.
 - That crashes, a failing disk, races and retries that have an `Idempotency-Key` lose or repeat no sample or resize, and that a router may post over 100,000 samples in a day.
+- That races and crashes leave each link's total true, that a refused request changes nothing, and that data from before there were links still opens.
+- That a sample is about as fast among 5,000 tunnels on its links as it is alone.
 - Who may use each route, which router a key belongs to, and that no reply tells a router of another's tunnel.
-- The API's other replies, the pages and their event stream.
+- The API's other replies, the pages and their event streams.
 - That an open page keeps up, through failed requests, a connection that dies silently, a hidden tab and a restart. test/live_page.sh runs the page's script against the built server, with a stand-in for the browser. It needs Node.js as `nodejs` or `$NODEJS`, and is skipped without it.
 
 Not tested: the pages and their script haven't been run in a real browser.

@@ -6,6 +6,8 @@
 //   just when each resizes, and `State.rules` lets only those methods change a saved one.
 // - A resize or a sample isn't recorded, or is recorded twice. `State.rules` refuses that,
 //   whichever route or job tries.
+// - A link is overfilled, or its total isn't the sum of its reservations. `Link` keeps the total
+//   within the capacity, and `State.rules` makes it follow the tunnels.
 // - A router posts a sample for another's tunnel. `State.add_sample` refuses that, and nothing else
 //   adds one.
 
