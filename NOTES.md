@@ -1,7 +1,7 @@
 # Notes
 
 ## Open questions about the spec
-None.
+- Should a `start_kbps` that the tunnel's settings don't allow, such as 42,200 with a step of 500, be rounded to a size that they do? The ticket takes any bandwidth, but starting there would break rule 1, and rounding would break rule 8. For now it's refused.
 
 ## Rules that must always hold
 1. A tunnel's reservation lies between its minimum and its maximum, and is a multiple of its step.
@@ -11,6 +11,7 @@ None.
 5. Every resize is recorded once, with the old and new values, the time and the reason. Every sample that acts on a reservation is saved once. History is never rewritten.
 6. Only a tunnel's own router can post its samples, and only operators can see its history or change its settings. Only operators can see or change links.
 7. The reservations on a link never add up to more than its capacity, and its `reserved_kbps` is exactly their sum, through races and crashes.
+8. A tunnel that's created with a `start_kbps` has that reservation until its first resize, through restarts too.
 
 ## Other rules
 - An overflow wants the size for the highest sample of its run, and the threshold doesn't apply to it. A run has no age limit, so that sample may be from before a long silence, or from a long spell at a maximum or on a full link.
@@ -20,7 +21,8 @@ None.
 - Settings that don't allow the current reservation are refused. So a maximum can't go below it, a minimum can't go above it, and a new step has to divide it.
 - The threshold is a percentage of the current reservation. A difference of exactly the threshold isn't enough, and from a reservation of 0 any rise is.
 - The minimum and maximum needn't be multiples of the step, but some multiple has to lie between them.
-- A new tunnel starts at its lowest allowed reservation, and that isn't a resize.
+- A new tunnel starts at its `start_kbps`, or without one at its lowest allowed reservation, and that isn't a resize. The size that it started at is no floor, and isn't one of its settings.
+- A `start_kbps` that's below the minimum, above the maximum or off the step gets 400, even if the request would also get 409.
 - Intervals are counted from when the tunnel was created. A sample belongs to the interval in which it arrives, by the server's clock, and one that arrives just as an interval ends belongs to the next.
 - If the server's clock is set back, the open interval keeps its samples. It ends when the clock reaches its end again, unless a sample arrives first, and then it ends with that sample's interval.
 - An interval never ends twice. If the clock is set back to before the last one ended, or before the tunnel was created or given its length, the next sample starts a full interval, and later ones follow on from it.
@@ -38,6 +40,7 @@ None.
 ### Links
 - A tunnel crosses up to 16 different links, in order, and its whole reservation counts on each. A `links` that's null, or that names an unknown link, gets 400 even if the request would also get 409.
 - Creating a tunnel, changing its links or lowering a capacity is refused if it would overfill a link, and nothing in the request takes effect. Exactly full is allowed, and a tunnel needs no more room on a link that it keeps.
+- A new tunnel needs room for the whole size that it starts at. That size is never cut to fit.
 - A rise is cut to the largest multiple of the step that fits on all of the tunnel's links. An overflow takes any rise that fits. Shrinking frees room at once.
 - Room goes to whichever resize is made first, and intervals that end together may be acted on in any order. None is taken from another tunnel, and new room resizes nothing by itself.
 - An interval that ended before new settings arrived is judged on the tunnel's old links.
