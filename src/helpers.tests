@@ -66,6 +66,18 @@ pub fn post_on_links(
   operator.post("/api/tunnels", body.put("links", links).finish())
 }
 
+// Creates a tunnel of the router ams1, whose `start_kbps` is this JSON.
+pub fn post_starting_at(
+  operator: TestClient,
+  name: Str,
+  start_kbps: Str,
+  links: List<Text> = [],
+  policy: Policy = hourly,
+) -> Reply {
+  body = json.object().put("name", name).put("router", "ams1").put("policy", policy)
+  operator.post("/api/tunnels", body.put("links", links).raw("start_kbps", start_kbps).finish())
+}
+
 pub fn put_links(
   operator: TestClient,
   name: Str,

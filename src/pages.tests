@@ -1,8 +1,8 @@
-import server/scenarios { Reply, anonymous, wait }
+import server/scenarios { Reply, anonymous, kill, start, wait }
 import ./policy { Policy }
 import ./helpers {
-  hourly, log_in, post_link, post_on_links, post_sample, post_tunnel, put_capacity, put_links,
-  usual, with_links, with_server, with_tunnel,
+  hourly, log_in, post_link, post_on_links, post_sample, post_starting_at, post_tunnel,
+  put_capacity, put_links, usual, with_links, with_server, with_tunnel,
 }
 
 // The address of the page's first link that has this text.
@@ -154,6 +154,23 @@ test "the pages show a link's figures, a cut, and which link holds a tunnel" wit
       for outsider in [anonymous(), ams1] {
         expect outsider.get(path).header("location") == "/login"
       }
+    }
+  })
+}
+
+test "the pages show the size that a tunnel starts at, and still do after a crash" with scenarios {
+  with_links([("core", 50_000)], (admin, _) => {
+    _ = post_starting_at(admin, "a", "40000", ["core"])
+    for _ in 0..2 {
+      shown = admin.get("/tunnels/a")
+      expect figures(shown).starts_with("Reserved | 40,000 kbit/s | Overflow count | 0 of 3")
+      expect shown.contains("No samples yet.") and shown.contains("No resizes yet.")
+      expect table_rows(admin.get("/")) == ["a | ams1 | 40,000 | 0 | 0"]
+      expect table_rows(admin.get("/links")) == ["core | 50,000 | 40,000 | 10,000"]
+      expect table_rows(admin.get("/links/core")) == ["a | 40,000"]
+
+      kill()
+      start([])
     }
   })
 }

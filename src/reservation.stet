@@ -42,11 +42,12 @@ pub type Reservation {
 
 pub Reservation is store.Row, Equal
 
-pub fn Reservation.new(policy: Policy, now: Moment) -> Reservation {
+pub fn Reservation.new(policy: Policy, now: Moment, start_kbps: Kbps? = none) -> Reservation {
+  proved require if start_kbps is some(kbps) { policy.allows(kbps) }
   claim result.policy == policy and result.interval is none and result.overflow.length == 0
-  claim result.kbps == policy.lowest() and result.intervals_from == now
+  claim result.kbps == (start_kbps else policy.lowest()) and result.intervals_from == now
 
-  Reservation { policy, kbps: policy.lowest(), intervals_from: now }
+  Reservation { policy, kbps: start_kbps else policy.lowest(), intervals_from: now }
 }
 
 pub fn Reservation.is_interval_over(self, now: Moment) -> Bool {

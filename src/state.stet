@@ -57,6 +57,7 @@ pub fn State.tunnel(self, name: Str) -> Tunnel {
   @tunnels.get(name) else fail error.not_found("there's no such tunnel")
 }
 
+// If `start_kbps` is none, the tunnel starts at its lowest allowed size.
 pub fn State.add_tunnel(
   edit self,
   name: Name,
@@ -64,18 +65,31 @@ pub fn State.add_tunnel(
   policy: Policy,
   now: Moment,
   links: Path = [],
+  start_kbps: Kbps? = none,
 ) {
   claim succeeds
-    == ((old @tunnels).row(name) is none and (old self).has_room(policy.lowest(), [], links))
+    == ((old @tunnels).row(name) is none
+      and policy.allows(start_kbps else policy.lowest())
+      and (old self).has_room(start_kbps else policy.lowest(), [], links))
+
   claim if succeeds { @has_settings(name, router, policy, links) }
+  claim if succeeds {
+    @tunnels.row(name)?.reservation.kbps == (start_kbps else policy.lowest())
+  }
+
   claim @tunnels.differs_only_at(old @tunnels, name)
 
   @check_links_exist(links)
+  if start_kbps is some(kbps) and not policy.allows(kbps) {
+    refusal = error.bad_request("must be a multiple of step_kbps between min_kbps and max_kbps")
+    fail error.with_field(refusal, "start_kbps")
+  }
+
   if @tunnels.has(name) {
     fail error.conflict("a tunnel already has that name", code: "taken")
   }
 
-  reservation = Reservation(policy, now)
+  reservation = Reservation(policy, now, start_kbps)
   @move_reservation(reservation.kbps, from: [], to: links)
   @tunnels.insert(name, Tunnel { router, reservation, links })
 }
@@ -267,7 +281,8 @@ pub State is saved_state.Stored {
     // These two carry the claims of `Reservation`'s methods over to what's saved.
     all_start_afresh = tunnels.all_changes(before.tunnels, (_, old_tunnel, tunnel) => {
       match (old_tunnel, tunnel) {
-        (none, some(new)) => new.reservation == Reservation(new.reservation.policy, tx.now)
+        (none, some(new)) =>
+          new.reservation == Reservation(new.reservation.policy, tx.now, new.reservation.kbps)
         else => true
       }
     })

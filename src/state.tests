@@ -203,6 +203,7 @@ test "a saved sample is the one that the reservation was given" {
 
 test "a new tunnel has no past" {
   expect broken_rule(state => state.add_tunnel("new", "r", usual, later)) == ""
+  expect broken_rule(state => state.add_tunnel("new", "r", usual, later, start_kbps: 900)) == ""
 
   stale = "a new tunnel starts afresh"
   expect broken_rule(state => state.add_tunnel("new", "r", usual, start)) == stale

@@ -42,11 +42,17 @@ fn view(state: State, name: Str) -> TunnelView {
   }
 }
 
-data NewTunnel is Json { name: Name, router: Name, policy: Policy, links: Path = [] }
+data NewTunnel is Json {
+  name: Name,
+  router: Name,
+  policy: Policy,
+  links: Path = [],
+  start_kbps: Kbps?,
+}
 
 fn create(caller: SignedIn<Text>, request: Request, new: NewTunnel) -> Response {
   database.write(request, caller, (state, tx) => {
-    state.add_tunnel(new.name, new.router, new.policy, tx.now, new.links)
+    state.add_tunnel(new.name, new.router, new.policy, tx.now, new.links, new.start_kbps)
     Created(view(state, new.name)).respond()
   })
 }

@@ -1,0 +1,148 @@
+// Tunnels that are created with a `start_kbps`, as the API shows them.
+import json
+import tasks
+import server/scenarios { Reply, TestClient, kill, start, wait }
+import ./helpers { hourly, post_sample, post_starting_at, post_tunnel, put_settings, with_links }
+import ./policy { Policy }
+
+// A tunnel's reservation and its overflow count.
+fn standing(operator: TestClient, tunnel: Str) -> (Int, Int) {
+  shown = operator.get("/api/tunnels/{tunnel}")
+  (shown.int_at("reserved_kbps"), shown.int_at("overflow_count"))
+}
+
+// Each of a tunnel's resizes, oldest first, as in "1: 40000 to 42500, overflow".
+fn resizes(operator: TestClient, tunnel: Str) -> List<Text> {
+  listed = operator.get("/api/tunnels/{tunnel}/resizes")
+  newest_first = List.filled_by<Text>(Size(listed.int_at("items.size")), i => {
+    sizes = "{listed.int_at("items.{i}.old_kbps")} to {listed.int_at("items.{i}.new_kbps")}"
+    "{listed.int_at("items.{i}.number")}: {sizes}, {listed.text_at("items.{i}.reason")}"
+  })
+
+  newest_first.reversed()
+}
+
+fn is_bad_start(reply: Reply) -> Bool {
+  reply.status() == 400 and reply.text_at("field") == "start_kbps"
+}
+
+test "a tunnel keeps the size that it starts at until its first resize" with scenarios {
+  with_links([], (admin, ams1) => {
+    created = post_starting_at(admin, "a", "40000")
+    expect created.status() == 201 and created.int_at("reserved_kbps") == 40_000
+    expect created.int_at("overflow_count") == 0 and not created.contains("start_kbps")
+    for _ in 0..2 {
+      expect admin.get("/api/tunnels/a").body == created.body
+      expect admin.get("/api/tunnels").json_at("items.0") == created.body
+      expect admin.get("/api/tunnels/a/samples").int_at("items.size") == 0
+      expect resizes(admin, "a").is_empty()
+      kill()
+      start([])
+    }
+
+    for kbps in [39_000, 40_000, 38_000] {
+      expect post_sample(ams1, "a", kbps).int_at("reserved_kbps") == 40_000
+      newest = admin.get("/api/tunnels/a/samples")
+      expect newest.int_at("items.0.kbps") == kbps
+      expect newest.int_at("items.0.reserved_kbps") == 40_000
+      expect standing(admin, "a") == (40_000, 0)
+    }
+
+    for kbps in [41_000, 42_200, 41_500] { _ = post_sample(ams1, "a", kbps) }
+    first = "1: 40000 to 42500, overflow"
+    expect standing(admin, "a") == (42_500, 0) and resizes(admin, "a") == [first]
+
+    // It can't be started again, whether by its name or by its settings.
+    expect post_starting_at(admin, "a", "60000").status() == 409
+    calmer = Policy { ..hourly, threshold_percent: 20 }
+    settings = json.object().put("router", "ams1").put("policy", calmer).put("start_kbps", 60_000)
+    expect admin.put("/api/tunnels/a", settings.finish()).status() == 400
+    expect admin.get("/api/tunnels/a").int_at("policy.threshold_percent") == 10
+    expect standing(admin, "a") == (42_500, 0) and resizes(admin, "a") == [first]
+  })
+}
+
+test "the size that a tunnel starts at is no floor" with scenarios {
+  with_links([], (admin, ams1) => {
+    _ = post_starting_at(admin, "a", "40000", policy: Policy { ..hourly, interval_seconds: 2 })
+    wait(5s)
+    expect standing(admin, "a") == (40_000, 0)
+
+    for (kbps, reserved) in [(37_000, 40_000), (20_000, 20_000), (0, 1000)] {
+      _ = post_sample(ams1, "a", kbps)
+      wait(2s)
+      expect standing(admin, "a") == (reserved, 0)
+    }
+
+    expect resizes(admin, "a") == ["1: 40000 to 20000, threshold", "2: 20000 to 1000, threshold"]
+  })
+}
+
+test "a tunnel that isn't given a size starts at its lowest" with scenarios {
+  with_links([], (admin, _) => {
+    expect post_tunnel(admin, "left-out", "ams1", hourly).int_at("reserved_kbps") == 1000
+    expect post_starting_at(admin, "null", "null").int_at("reserved_kbps") == 1000
+    expect post_starting_at(admin, "lowest", "1000").int_at("reserved_kbps") == 1000
+  })
+}
+
+test "a size to start at is a whole number from 0 to 10^12" with scenarios {
+  with_links([], (admin, _) => {
+    for bad in ["1.5", `"40000"`, "true", "[40000]", "-500", "1000000000500", "9".repeat(30)] {
+      expect is_bad_start(post_starting_at(admin, "a", bad))
+    }
+
+    expect admin.get("/api/tunnels").int_at("items.size") == 0
+    expect post_starting_at(admin, "a", "40000").status() == 201
+
+    widest = Policy { ..hourly, min_kbps: 0, max_kbps: 1_000_000_000_000 }
+    for kbps in [0, 1_000_000_000_000] {
+      created = post_starting_at(admin, "at-{kbps}", "{kbps}", policy: widest)
+      expect created.int_at("reserved_kbps") == kbps
+    }
+  })
+}
+
+test "a tunnel can't start outside its limits, or off its step" with scenarios {
+  with_links([("full", 0)], (admin, _) => {
+    uneven = Policy { ..hourly, min_kbps: 1200, max_kbps: 99_800 }
+    _ = post_starting_at(admin, "taken", "40000")
+    for kbps in [0, 1000, 1200, 42_200, 99_800, 100_000] {
+      expect is_bad_start(post_starting_at(admin, "a", "{kbps}", [], uneven))
+      expect is_bad_start(post_starting_at(admin, "taken", "{kbps}", ["full"], uneven))
+    }
+
+    expect admin.get("/api/tunnels/a").status() == 404
+    for kbps in [1500, 99_500] {
+      created = post_starting_at(admin, "at-{kbps}", "{kbps}", [], uneven)
+      expect created.int_at("reserved_kbps") == kbps
+    }
+  })
+}
+
+fn reserved_on(operator: TestClient, link: Str) -> Int {
+  operator.get("/api/links/{link}").int_at("reserved_kbps")
+}
+
+test "a tunnel needs room on each link for all that it starts at" with scenarios {
+  with_links([("wide", 90_000), ("core", 40_000)], (admin, _) => {
+    refused = post_starting_at(admin, "a", "40500", ["wide", "core"])
+    expect refused.status() == 409 and refused.text_at("error") == "link_full"
+    expect refused.text_at("message") == "that would overfill the link core"
+    expect admin.get("/api/tunnels/a").status() == 404
+    expect reserved_on(admin, "wide") == 0 and reserved_on(admin, "core") == 0
+
+    expect post_starting_at(admin, "a", "40000", ["wide", "core"]).status() == 201
+    expect reserved_on(admin, "wide") == 40_000 and reserved_on(admin, "core") == 40_000
+  })
+}
+
+test "of ten new tunnels that race for a link, only those that fit are created" with scenarios {
+  with_links([("core", 100_000)], (admin, _) => {
+    replies = tasks.map_index(10, i => post_starting_at(admin, "t{i}", "40000", ["core"]))
+    expect replies.count(reply => reply.status() == 201) == 2
+    expect replies.count(reply => reply.status() == 409) == 8
+    expect admin.get("/api/tunnels").int_at("items.size") == 2
+    expect reserved_on(admin, "core") == 80_000
+  })
+}
