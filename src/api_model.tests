@@ -108,17 +108,19 @@ test "the server matches the slow model" (seed: u64) with scenarios {
       }
 
       match event {
-        :configure(tunnel, router, setup, choice) => {
+        :configure(tunnel, router, setup, choice, start_kbps) => {
           (name, policy) = (tunnel.name, setup.to_policy(tick))
           var body = json.object().put("router", router.name).put("policy", policy)
           if choice.links() is some(links) { body = body.put("links", links) }
           reply = if network.tunnels.has(name) {
             admin.put("/api/tunnels/{name}", body.finish())
           } else {
+            if start_kbps is some(kbps) { body = body.put("start_kbps", kbps) }
             admin.post("/api/tunnels", body.put("name", name).finish())
           }
 
-          expect reply.status() == network.configure(name, router.name, policy, choice.links(), now)
+          status = network.configure(name, router.name, policy, choice.links(), start_kbps, now)
+          expect reply.status() == status
         }
         :set_capacity(link, kbps) => {
           reply = if network.capacities.has(link.name) {

@@ -118,13 +118,16 @@ pub fn Network.configure(
   router: Str,
   policy: Policy,
   links: List<Text>?,
+  start_kbps: Int?,
   now: Moment,
 ) -> Int {
   if (links else []).any(link => not @capacities.has(link)) { return 400 }
+  first_size = if @tunnels.has(name) { none } else { start_kbps }
+  if first_size is some(size) and not allowed_sizes(policy).has(size) { return 400 }
   var tried = copy self
   tried.notice(name, now)
   interval_left = 1s * policy.interval_seconds
-  new = Model { router, policy, reserved: size_for(policy, []), interval_left }
+  new = Model { router, policy, reserved: first_size else size_for(policy, []), interval_left }
   edit model = tried.tunnels.get_or_insert(name, new)
   if not allowed_sizes(policy).has(model.reserved) { return 409 }
   if policy.interval_seconds != model.policy.interval_seconds {
@@ -195,8 +198,8 @@ pub fn PathChoice.links(self) -> List<Text>? {
 }
 
 pub type Event =
-  // This creates the tunnel if there's none.
-  | configure(TunnelName, RouterName, Setup, PathChoice)
+  // This creates the tunnel if there's none, and only then is `start_kbps` sent.
+  | configure(TunnelName, RouterName, Setup, PathChoice, start_kbps: Small?)
   | set_capacity(LinkName, Small)  // This creates the link if there's none.
   | sample(TunnelName, Small)
   | stray_sample(TunnelName, RouterName, Small)
@@ -221,6 +224,7 @@ pub fn busy_events(seed: u64, count: Int) -> List<Event> {
           run: 1 + rng.below(4),
         },
         PathChoice.all[rng.below(6)],
+        if rng.below(2) == 0 { none } else { Small(rng.below(16) * 2) },
       )
       2..=5 => :sample(name, rng.below(41))
       6 => :stray_sample(name, router, rng.below(41))
@@ -263,18 +267,19 @@ fn play(events: [Event]) {
   var network = Network(), state = State(), now = Moment.from_ms(1_800_000_007_123)
   for event in events + [:tick(true)] {
     match event {
-      :configure(tunnel, router, setup, choice) => {
+      :configure(tunnel, router, setup, choice, start_kbps) => {
         (name, policy) = (tunnel.name, setup.to_policy(1s))
         path = choice.links().map(links => Path(links.map(link => Name(link))))
         is_saved = save(edit state, now, it => {
           if network.tunnels.has(name) {
             it.change_settings(name, router.name, policy, now, path)
           } else {
-            it.add_tunnel(name, router.name, policy, now, path else [])
+            it.add_tunnel(name, router.name, policy, now, path else [], start_kbps)
           }
         })
 
-        expect is_saved == (network.configure(name, router.name, policy, choice.links(), now) < 300)
+        status = network.configure(name, router.name, policy, choice.links(), start_kbps, now)
+        expect is_saved == (status < 300)
       }
       :set_capacity(link, kbps) => {
         is_saved = save(edit state, now, it => {
@@ -312,7 +317,16 @@ fn play(events: [Event]) {
 }
 
 test "the stored data matches a slow model" (setup: Setup, events: List<Event>) {
-  play([Event.configure(:t, :r, setup, :left_out)] + events)
+  play([Event.configure(:t, :r, setup, :left_out, none)] + events)
+}
+
+test "it matches for a tunnel that starts at any size that it's allowed" (
+  setup: Setup,
+  choice: Small,
+  events: List<Event>,
+) {
+  sizes = allowed_sizes(setup.to_policy(1s)).filter_map(size => Small.of(size))
+  play([Event.configure(:t, :r, setup, :left_out, sizes[choice % sizes.size])] + events)
 }
 
 test "it matches for two tunnels that start on the same links" (
@@ -322,7 +336,8 @@ test "it matches for two tunnels that start on the same links" (
   events: List<Event>,
 ) {
   links = [Event.set_capacity(:x, x), :set_capacity(:y, y)]
-  play(links + [:configure(:t, :r, setup, :x_y), :configure(:t2, :r, setup, :y_x)] + events)
+  tunnels = [Event.configure(:t, :r, setup, :x_y, none), :configure(:t2, :r, setup, :y_x, none)]
+  play(links[..] + tunnels + events)
 }
 
 test "it still matches over a long, busy run" (seed: u64) { play(busy_events(seed, 200)) }
