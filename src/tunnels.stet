@@ -52,6 +52,11 @@ data NewTunnel is Json {
 
 fn create(caller: SignedIn<Text>, request: Request, new: NewTunnel) -> Response {
   database.write(request, caller, (state, tx) => {
+    claim if succeeds { State.add_tunnel returned _ }
+    claim before State.add_tunnel(_, name, _, _, _, _, start_kbps) {
+      name == new.name and start_kbps == new.start_kbps
+    }
+
     state.add_tunnel(new.name, new.router, new.policy, tx.now, new.links, new.start_kbps)
     Created(view(state, new.name)).respond()
   })
