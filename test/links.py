@@ -1,6 +1,6 @@
 #!/usr/bin/env python3
 # Runs the built server, for what a simulation can't show of links: older data, a race between real
-# cores, and crowded links. CROWD sets how many tunnels share them.
+# cores, the largest new tunnel, and crowded links. CROWD sets how many tunnels share them.
 import os
 import statistics
 import tarfile
@@ -77,6 +77,20 @@ def check_race(operator, told):
     assert operator.send("/links/core").read().count(b"held by this link") == 40
 
 
+# It starts at the largest size, and so fills the longest path.
+def add_largest_tunnel(operator):
+    links = add_links(operator, [f"largest-{n}-".ljust(64, "x") for n in range(16)], LARGEST_KBPS)
+    tunnel = {"name": "x" * 64, "router": "r", "policy": POLICY, "links": links, "start_kbps": LARGEST_KBPS}
+    return operator.json("/api/tunnels", tunnel)
+
+
+def check_largest_tunnel(operator, created):
+    path = f"/api/tunnels/{created['name']}"
+    assert created["reserved_kbps"] == LARGEST_KBPS and operator.json(path) == created
+    assert operator.oldest_first(f"{path}/resizes") == []
+    assert [operator.json(f"/api/links/{link}")["free_kbps"] for link in created["links"]] == [0] * 16
+
+
 # One tunnel has 16 links to itself, and another shares its 16 with a crowd. Each sample resizes.
 def check_crowd(session, key):
     operator, router = Client(session), Client(key)
@@ -115,10 +129,12 @@ try:
 
     told = race(session, key)
     check_race(Client(session), told)
+    largest = add_largest_tunnel(Client(session))
     server.kill()
     server.wait()
     server = start()
     check_race(Client(session), told)
+    check_largest_tunnel(Client(session), largest)
     check_crowd(session, key)
 finally:
     server.kill()
