@@ -23,6 +23,14 @@ Log in, create a link and a tunnel on it, make a key for its router, and post th
 
 The third reply is `{"number":3,"reserved_kbps":5500}`. Open http://127.0.0.1:8080 to see the history, and /links to see the links.
 
+That tunnel started at its minimum. If you know what one already carries, give it a `start_kbps`:
+
+    curl 127.0.0.1:8080/api/tunnels -b tmp/cookies --json '{"name": "ams-lon", "router": "ams1", "start_kbps": 80000, "policy": {
+      "min_kbps": 1000, "max_kbps": 100000, "step_kbps": 500,
+      "threshold_percent": 10, "interval_seconds": 300, "overflow_samples": 3}}'
+
+It has 80,000 reserved at once, with no resize recorded, and can still shrink to 1,000.
+
 Data from before there were links opens as it is. Once a link has been created, the older build refuses the data, so take a backup first if you may go back.
 
 ## The API
@@ -31,7 +39,7 @@ Data from before there were links opens as it is. Once a link has been created, 
 |-|-|-|
 | `POST /api/tunnels/:name/samples` | The tunnel's router | Takes `kbps`, and replies with the reservation. Send a new `Idempotency-Key` header with each sample. A retry that has the same one isn't counted twice, if it comes within a day and uses the same router key |
 | `POST /api/login` | Anyone | Takes `name` and `password`, and sets a cookie |
-| `GET`, `POST /api/tunnels` | Operators | Lists the tunnels, or creates one |
+| `GET`, `POST /api/tunnels` | Operators | Lists the tunnels, or creates one from `name`, `router` and `policy`, and optionally `links` and `start_kbps` |
 | `GET`, `PUT /api/tunnels/:name` | Operators | Shows a tunnel, or replaces its `router` and `policy`, and its `links` if they're given |
 | `GET /api/tunnels/:name/samples`, `/resizes` | Operators | Lists its history, newest first |
 | `GET /api/tunnels/:name/events` | Operators | Sends a server-sent event, `changed`, when the tunnel or one of its links changes |
@@ -44,6 +52,8 @@ Data from before there were links opens as it is. Once a link has been created, 
 | `GET`, `POST /api/operators` | The admin | Lists the operators, or adds one from `name` and `password` |
 | `DELETE /api/operators/:id` | The admin | Removes an operator |
 
+A `start_kbps` has to be a multiple of the tunnel's step, between its minimum and its maximum. Any other gets 400, with the `field` "start_kbps". If it's left out or null, the tunnel starts at the lowest such size. It isn't a setting, so `PUT` refuses it.
+
 A tunnel's `links` lists up to 16 links. A request that would overfill one gets 409, with the error `link_full` and the link's name in its message. A tunnel's `held_by` is the link that's keeping it from growing, or null. A resize's `wanted_kbps` is its size before any cut, and its `limited_by` is the link that cut it, or null.
 
 Lists of tunnels, links and history take `limit` (100, and at most 1,000) and `from`, which is the previous page's `next`. All numbers are whole. Bandwidth goes up to 10^12 kbit/s, a threshold to 10,000%, an interval to 366 days, and a run to 10^9 samples.
@@ -51,16 +61,18 @@ Lists of tunnels, links and history take `limit` (100, and at most 1,000) and `f
 ## What's proved, and what's tested
 
 Proved, assuming that the store's library works as documented:
-- A reservation is always within its tunnel's limits, and a multiple of its step. A new tunnel starts at the lowest such size.
+- A reservation is always within its tunnel's limits, and a multiple of its step. A new tunnel starts at its `start_kbps`, or without one at the lowest such size.
 - An interval that has ended resizes the tunnel exactly when the change, after any cut, is past the threshold. A sample resizes it exactly when it completes an overflow run, and its maximum and its links leave room for a step. New settings never resize it.
 - The wanted size is the smallest allowed one that carries the highest sample, or else the largest allowed. The new size is the same, unless it's a rise that doesn't fit. Then it's the largest that does, and the resize has the wanted size and the tightest link. An overflow never shrinks a reservation, and an interval never shrinks one below its highest sample.
 - A tunnel's tightest link is the one with the least free, or the first on a tie. It holds the tunnel exactly when the overflow count is above 0 and the maximum allows another step, but one of its links has no room for that.
 - The overflow count resets at each resize and at each sample that doesn't exceed the reservation, and rises by one at any other sample.
 - A sample's interval ends at the next time that's a whole number of intervals after the last one ended, the tunnel was created, or the length was changed. If the clock has been set back to before that, a full interval starts with the sample. This is for a clock within 9,000 years of 1970.
-- The code that changes the data takes every sample from a tunnel's own router, and gives any other router the same refusal as for a tunnel that doesn't exist. It refuses a new tunnel or link only if the name is taken, a tunnel's new settings only if they don't allow its reservation, and a capacity only if it's below what's reserved. Beyond that, it refuses a tunnel's links just when one is unknown, or is new to it and has no room for it. That the routes add no wrong refusals of their own is only tested.
+- The code that changes the data takes every sample from a tunnel's own router, and gives any other router the same refusal as for a tunnel that doesn't exist. It refuses a new link only if the name is taken, a new tunnel only for that or for a `start_kbps` that its settings don't allow, a tunnel's new settings only if they don't allow its reservation, and a capacity only if it's below what's reserved. Beyond that, it refuses a tunnel's links just when one is unknown, or is new to it and has no room for it. That the routes add no wrong refusals of their own is only tested.
 - A sample's route succeeds only once it has added the amount that was posted, to the tunnel that was named, for the router whose key was used.
+- The route that creates a tunnel succeeds only once it has added one with the name and the `start_kbps` that were sent.
 
 Proved for every route and job, and also checked at every save:
+- A new tunnel has no resizes and an overflow count of 0, and its intervals are counted from the time of its save.
 - Nothing changes a saved reservation, its overflow count, or its interval's peak or end, but an interval that ends, a saved sample or new settings, each as described above.
 - Each resize is recorded once, with its own sizes, reason and peak, and the time of its save. There are no other records.
 - Each saved sample is counted by its tunnel and has acted on its reservation. It has the time of its save, and the size that it was compared with.
@@ -76,9 +88,10 @@ Proved of the whole history, starting from an empty store. Nothing checks these 
 The proofs begin once a request has been signed in and read, and end at what's handed to the store. They don't cover a call that panics, or a save that fails.
 
 Only tested:
-- That a job acts on each interval when it ends, that the routes pass on an operator's settings as they were sent, and that the API lists what was saved. The running server is compared with a slow model of the spec, over two tunnels, two links, changes of settings and power failures.
+- That a job acts on each interval when it ends, that the routes pass on an operator's settings as they were sent, and that the API lists what was saved. The running server is compared with a slow model of the spec, over two tunnels, two links, starting sizes, changes of settings and power failures.
 - That intervals end at least a full interval apart, in real time, however the clock is set back.
 - That crashes, a failing disk, races and retries that have an `Idempotency-Key` lose or repeat no sample or resize, and that a router may post over 100,000 samples in a day.
+- That a tunnel still has the size that it started at after a crash.
 - That races and crashes leave each link's total true, that a refused request changes nothing, and that data from before there were links still opens.
 - That a sample is about as fast among 5,000 tunnels on its links as it is alone.
 - Who may use each route, which router a key belongs to, and that no reply tells a router of another's tunnel.
