@@ -63,13 +63,19 @@ Lists of tunnels, links and history take `limit` (100, and at most 1,000) and `f
 Proved, assuming that the store's library works as documented:
 - A reservation is always within its tunnel's limits, and a multiple of its step. A new tunnel starts at its `start_kbps`, or without one at the lowest such size.
 - An interval that has ended resizes the tunnel exactly when the change, after any cut, is past the threshold. A sample resizes it exactly when it completes an overflow run, and its maximum and its links leave room for a step. New settings never resize it.
-- The wanted size is the smallest allowed one that carries the highest sample, or else the largest allowed. The new size is the same, unless it's a rise that doesn't fit. Then it's the largest that does, and the resize has the wanted size and the tightest link. An overflow never shrinks a reservation, and an interval never shrinks one below its highest sample.
+- A resize wants the smallest allowed size that carries the highest sample of its interval or run, or else the largest allowed. A rise that doesn't fit is cut to the largest size that does, and its record has the wanted size and the tightest link. Any other resize gets what it wants.
+- An overflow never shrinks a reservation, and an interval never shrinks one below its highest sample.
 - A tunnel's tightest link is the one with the least free, or the first on a tie. It holds the tunnel exactly when the overflow count is above 0 and the maximum allows another step, but one of its links has no room for that.
 - The overflow count resets at each resize and at each sample that doesn't exceed the reservation, and rises by one at any other sample.
 - A sample's interval ends at the next time that's a whole number of intervals after the last one ended, the tunnel was created, or the length was changed. If the clock has been set back to before that, a full interval starts with the sample. This is for a clock within 9,000 years of 1970.
-- The code that changes the data takes every sample from a tunnel's own router, and gives any other router the same refusal as for a tunnel that doesn't exist. It refuses a new link only if the name is taken, a new tunnel only for that or for a `start_kbps` that its settings don't allow, a tunnel's new settings only if they don't allow its reservation, and a capacity only if it's below what's reserved. Beyond that, it refuses a tunnel's links just when one is unknown, or is new to it and has no room for it. That the routes add no wrong refusals of their own is only tested.
-- A sample's route succeeds only once it has added the amount that was posted, to the tunnel that was named, for the router whose key was used.
-- The route that creates a tunnel succeeds only once it has added one with the name and the `start_kbps` that were sent.
+- A tunnel accepts every sample from its own router. Any other router gets the same refusal as for a tunnel that doesn't exist.
+- Once its request has been read, a change to a tunnel or a link is refused only if:
+  - a new tunnel's or link's name is taken, or the one to change doesn't exist
+  - a tunnel's settings don't allow its `start_kbps`, or its current reservation
+  - one of a tunnel's links is unknown, or is new to it and has no room for it
+  - a link's new capacity is below what's reserved on it.
+- The change that a sample's route saves adds the amount that was posted, to the tunnel that was named, for the router whose key was used.
+- The change that creates a tunnel gives it the name and the `start_kbps` that were sent.
 
 Proved for every route and job, and also checked at every save:
 - A new tunnel has no resizes and an overflow count of 0, and its intervals are counted from the time of its save.
@@ -79,23 +85,26 @@ Proved for every route and job, and also checked at every save:
 - History is never edited or removed.
 - A link's total moves by just as much as its tunnels' reservations, and no rise, new tunnel, new path or new capacity takes it over its capacity. A tunnel is put only on links that exist, and a link is never removed.
 
-Proved of the whole history, starting from an empty store. Nothing checks these as the server runs, or of data that an earlier build saved:
+Proved of the whole history, starting from an empty store. These aren't checked as the server runs, and don't cover data that an earlier build saved:
 - Each link's total is exactly the sum of the reservations that cross it, and is within its capacity.
 - A tunnel's samples and resizes are numbered from 1 with no gaps. Each resize starts from the size where the one before ended, and the last ends at the reservation.
 - When an overflow is recorded, a full run of the latest saved samples were all above the old size. When an interval's resize is recorded, that interval has ended, and the change is past the threshold.
 - A resize falls short of the wanted size only if one more step would have overfilled the link that it names.
 
-The proofs begin once a request has been signed in and read, and end at what's handed to the store. They don't cover a call that panics, or a save that fails.
+The proofs cover the changes that routes and jobs ask the store to make. They don't cover signing in, reading a request, replying to it, a call that panics, or a save that fails.
 
 Only tested:
-- That a job acts on each interval when it ends, that the routes pass on an operator's settings as they were sent, and that the API lists what was saved. The running server is compared with a slow model of the spec, over two tunnels, two links, starting sizes, changes of settings and power failures.
+- That a route reports success only once it has made its change, and adds no wrong refusals of its own.
+- That the routes pass on a tunnel's router, policy and links, and a link's name and capacity, as they were sent.
+- That replies show what was saved, including the reservation that a router is told.
+- That a job acts on each interval when it ends. The running server is compared with a slow model of the spec, over two tunnels, two links, starting sizes, changes of settings and power failures.
 - That intervals end at least a full interval apart, in real time, however the clock is set back.
 - That crashes, a failing disk, races and retries that have an `Idempotency-Key` lose or repeat no sample or resize, and that a router may post over 100,000 samples in a day.
 - That a tunnel still has the size that it started at after a crash.
 - That races and crashes leave each link's total true, that a refused request changes nothing, and that data from before there were links still opens.
 - That a sample is about as fast among 5,000 tunnels on its links as it is alone.
 - Who may use each route, which router a key belongs to, and that no reply tells a router of another's tunnel.
-- The API's other replies, the pages and their event streams.
+- The pages and their event streams.
 - That an open page keeps up, through failed requests, a connection that dies silently, a hidden tab and a restart. test/live_page.sh runs the page's script against the built server, with a stand-in for the browser. It needs Node.js as `nodejs` or `$NODEJS`, and is skipped without it.
 
 Not tested: the pages and their script haven't been run in a real browser.
