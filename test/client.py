@@ -3,6 +3,7 @@ import http.client
 import json
 import os
 import subprocess
+import tarfile
 
 
 class Client:
@@ -10,10 +11,18 @@ class Client:
         self.headers = {"content-type": "application/json", **headers}
         self.connection = http.client.HTTPConnection("127.0.0.1", int(os.environ["PORT"]), timeout=60)
 
-    def send(self, path, body=None, headers={}, method="POST"):
-        method, text = ("GET", None) if body is None else (method, json.dumps(body))
+    def call(self, method, path, body=None, headers={}):
+        text = None if body is None else json.dumps(body)
         self.connection.request(method, path, text, {**self.headers, **headers})
-        reply = self.connection.getresponse()
+        return self.connection.getresponse()
+
+    def status(self, method, path, body=None, headers={}):
+        reply = self.call(method, path, body, headers)
+        reply.read()
+        return reply.status
+
+    def send(self, path, body=None, headers={}, method="POST"):
+        reply = self.call("GET" if body is None else method, path, body, headers)
         assert reply.status < 300, (path, reply.status, reply.read())
         return reply
 
@@ -32,14 +41,19 @@ class Client:
         return items[::-1]
 
 
-def start():
-    settings = {**os.environ, "ADMIN_NAME": "admin", "ADMIN_PASSWORD": "a long password"}
+def unpack(name):
+    with tarfile.open(os.path.join(os.path.dirname(__file__), name)) as saved:
+        saved.extractall()
+
+
+def start(admin="admin"):
+    settings = {**os.environ, "ADMIN_NAME": admin, "ADMIN_PASSWORD": "a long password"}
     with open("server.log", "a") as log:
         server = subprocess.Popen([os.environ["PROGRAM"]], env=settings, stdout=subprocess.PIPE, stderr=log)
     assert server.stdout.readline().startswith(b"ready"), open("server.log").read()
     return server
 
 
-def log_in():
-    reply = Client({}).send("/api/login", {"name": "admin", "password": "a long password"})
+def log_in(name="admin", password="a long password"):
+    reply = Client({}).send("/api/login", {"name": name, "password": password})
     return {"cookie": reply.getheader("set-cookie").split(";")[0]}

@@ -3,11 +3,10 @@
 # cores, the largest new tunnel, and crowded links. CROWD sets how many tunnels share them.
 import os
 import statistics
-import tarfile
 import time
 from concurrent.futures import ThreadPoolExecutor
 
-from client import Client, log_in, start
+from client import Client, log_in, start, unpack
 
 CROWD = int(os.environ.get("CROWD", 5000))
 LARGEST_KBPS = 10**12
@@ -36,12 +35,6 @@ def add_tunnels(session, names, links):
     with ThreadPoolExecutor(16) as pool:
         list(pool.map(add_share, range(16)))
     return names
-
-
-# The last build without links saved this, with one tunnel that it had resized twice.
-def unpack_old_data():
-    with tarfile.open(os.path.join(os.path.dirname(__file__), "data_before_links.tar.gz")) as saved:
-        saved.extractall()
 
 
 def check_old_tunnel(operator, router):
@@ -120,7 +113,8 @@ def check_crowd(session, key):
     assert b"More tunnels" in operator.send(f"/links/{links[-1]}").read()
 
 
-unpack_old_data()
+# The last build without links saved this, with one tunnel that it had resized twice.
+unpack("data_before_links.tar.gz")
 server = start()
 try:
     session = log_in()
