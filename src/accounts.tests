@@ -1,3 +1,4 @@
+import random
 import server/scenarios { TestClient, anonymous, as_user, start }
 import ./helpers { add_router, post_operator, post_sample, post_tunnel, with_server }
 
@@ -79,5 +80,60 @@ test "an admin who's added at a start can shut out a stolen one" with scenarios 
     start_with_admin("chief")
     expect remove(boss, id_of("chief")) == 403
     expect remove(helpers.log_in("chief"), boss_id) == 204
+  })
+}
+
+type Person = admin | ann | bo | cy
+
+// `number` counts the accounts that were made before this one.
+data Account { id: Text, client: TestClient, is_admin: Bool, number: Int }
+
+fn new_account(name: Str, is_admin: Bool, number: Int) -> Account {
+  Account { id: id_of(name), client: helpers.log_in(name), is_admin, number }
+}
+
+test "an admin can remove just the operators and the earlier admins, however they came" (seed: u64)
+    with scenarios {
+  with_server(() => {
+    var rng = random.new(seed), admin_names = Set.of([Person.admin])
+    var accounts = Map.of_pairs([(Person.admin, new_account("admin", true, 0))])
+    for number in 1..=25 {
+      (by, person) = (accounts.keys()[rng.below(accounts.size)], Person.all[rng.below(4)])
+      caller = copy accounts[by]
+      match rng.below(4) {
+        0 => {
+          if rng.below(2) == 0 { scenarios.move_clock(-1h) }
+          start_with_admin(person.name)
+          if not accounts.has(person) and not admin_names.has(person) {
+            admin_names.add(person)
+            accounts[person] = new_account(person.name, true, number)
+          }
+        }
+        1 => {
+          expected = if not caller.is_admin {
+            403
+          } else if accounts.has(person) {
+            409
+          } else {
+            201
+          }
+
+          expect post_operator(caller.client, person.name).status() == expected
+          if expected == 201 { accounts[person] = new_account(person.name, false, number) }
+        }
+        else => {
+          target = copy (accounts.get(person) else continue)
+          may_remove = caller.is_admin and (not target.is_admin or target.number < caller.number)
+          expect remove(caller.client, target.id) == if may_remove { 204 } else { 403 }
+          expect target.client.get("/api/tunnels").status() == if may_remove { 401 } else { 200 }
+          if may_remove { _ = accounts.swap_remove(person) }
+        }
+      }
+    }
+
+    for person in Person.all {
+      expected = if accounts.has(person) { 200 } else { 401 }
+      expect try_login(person.name, "{person.name} password").status() == expected
+    }
   })
 }
