@@ -12,6 +12,7 @@
 6. Only a tunnel's own router can post its samples, and only operators can see its history or change its settings. Only operators can see or change links.
 7. The reservations on a link never add up to more than its capacity, and its `reserved_kbps` is exactly their sum, through races and crashes.
 8. A tunnel that's created with a `start_kbps` has that reservation until its first resize, through restarts too.
+9. Whoever starts the server can shut out every earlier admin.
 
 ## Other rules
 - An overflow wants the size for the highest sample of its run, and the threshold doesn't apply to it. A run has no age limit, so that sample may be from before a long silence, or from a long spell at a maximum or on a full link.
@@ -31,6 +32,8 @@
 - An interval that ends while the server is down is acted on when it's back, and the resize has that later time.
 - New settings keep the overflow count and the interval's samples so far. If the interval's length changes, it runs for the new length from then, and later intervals follow on from it. So each change of length puts off its end.
 - Tunnels and links can't be deleted or renamed, and history is kept for good.
+- An admin who removes themselves or a later admin gets 403. Starting with an `ADMIN_NAME` that an admin has ever had, or that an operator has now, adds nobody and changes no password.
+- Each new admin's `role` is one higher than any other. Admins whom an older build added all have the role 1, and among them, which is earlier goes by the server's clock at the time.
 - Every operator may manage every tunnel, link and router. A router's keys work until they're revoked, even if the operator who made them is removed, and so whoever kept one can still move reservations.
 - Each of a router's keys has its own idempotency keys, so a sample that's retried with another key counts twice.
 - There's no limit on how many samples a router may post, so one that runs wild can fill the disk.

@@ -7,7 +7,7 @@ An HTTP service that keeps each tunnel's bandwidth reservation in line with its 
     stet build
     ADMIN_NAME=admin ADMIN_PASSWORD='a long password' tmp/main
 
-It listens on `HOST` and `PORT` (127.0.0.1:8080), and keeps its data in `DATA` (data/). The admin is created at the first start. To serve other machines, put it behind a proxy that does TLS, and set `STET_BEHIND_PROXY=https` and `HOSTS` to its name.
+It listens on `HOST` and `PORT` (127.0.0.1:8080), and keeps its data in `DATA` (data/). A start adds an admin if it's given an `ADMIN_NAME` that hasn't been used before. To serve other machines, put it behind a proxy that does TLS, and set `STET_BEHIND_PROXY=https` and `HOSTS` to its name.
 
 Log in, create a link and a tunnel on it, make a key for its router, and post three samples:
 
@@ -33,6 +33,23 @@ It has 80,000 reserved at once, with no resize recorded, and can still shrink to
 
 Data from before there were links opens as it is. Once a link has been created, the older build refuses the data, so take a backup first if you may go back.
 
+## Taking the service back
+
+If an admin's account is stolen, or its password is lost, stop the server and start it with a new name and password:
+
+    ADMIN_NAME=boss ADMIN_PASSWORD='another long password' tmp/main
+
+Log in as that admin, and list the accounts. An admin has a `role` of 1 or more.
+
+    curl 127.0.0.1:8080/api/login -c tmp/cookies --json '{"name": "boss", "password": "another long password"}'
+    curl 127.0.0.1:8080/api/operators -b tmp/cookies
+
+If the login fails, the name has been used before, perhaps by the thief, so start again with another. Then remove the stolen account by its `id`, which ends its sessions at once:
+
+    curl -X DELETE 127.0.0.1:8080/api/operators/$ID -b tmp/cookies
+
+List the accounts again, and remove any that the thief may have added. Last, check the tunnels' settings and the links' capacities.
+
 ## The API
 
 | Route | Who | What it does |
@@ -49,8 +66,8 @@ Data from before there were links opens as it is. Once a link has been created, 
 | `GET`, `POST /api/routers/:name/keys` | Operators | Lists a router's keys, or makes one, which is shown only once. Takes an optional `label`, and needs `password` ten minutes after logging in |
 | `DELETE /api/routers/:name/keys/:id` | Operators | Revokes a key |
 | `POST /api/password` | Operators | Takes `old_password` and `password` |
-| `GET`, `POST /api/operators` | The admin | Lists the operators, or adds one from `name` and `password` |
-| `DELETE /api/operators/:id` | The admin | Removes an operator |
+| `GET`, `POST /api/operators` | Admins | Lists the operators, or adds one from `name` and `password` |
+| `DELETE /api/operators/:id` | Admins | Removes an operator, or an admin who was added before the caller, and ends their sessions |
 
 A `start_kbps` has to be a multiple of the tunnel's step, between its minimum and its maximum. Any other gets 400, with the `field` "start_kbps". If it's left out or null, the tunnel starts at the lowest such size. It isn't a setting, so `PUT` refuses it.
 

@@ -1,4 +1,4 @@
-// Operators' accounts. Nobody signs up. The admin comes from the settings, and adds the others.
+// Operators' accounts. Nobody signs up. Admins come from the settings, and add the others.
 import error
 import json { Json }
 import server/account
@@ -11,7 +11,14 @@ import ./state { database }
 // Sessions are kept in cookies, since operators use a browser.
 pub const options: members.Options = members.Options { token_transport: :cookie }
 
+// The first admin's role. Later ones have higher roles.
 pub const admin_role = 1
+
+// The new admin outranks everyone, so whoever starts the server can shut out the earlier ones.
+pub fn add_admin_from_env() {
+  highest_role = database.members().list().items.map(member => member.role).max() else 0
+  members.add_admin_from_env("ADMIN_NAME", "ADMIN_PASSWORD", database, highest_role + 1)
+}
 
 pub fn add_routes(edit router: http.Router<Text>) {
   router.read("GET /login", (_: Anyone) => login_page(200, ""))
@@ -95,7 +102,21 @@ fn add_operator(admin: Staff<Text>, request: Request, new: NewOperator) -> Respo
 // The routers' keys that they made go on working, or removing someone would stop the samples.
 fn remove_operator(admin: Staff<Text>, request: Request, id: Str) -> Response {
   database.write(request, admin, (_, tx) => {
-    members.remove_account(edit tx, id, members.as_staff(admin), database)
+    // `as_staff` covers those who have a lower role.
+    permission = if is_earlier_peer(tx.members, id, of: tx.user_id) {
+      members.allowed_by_app()
+    } else {
+      members.as_staff(admin)
+    }
+
+    members.remove_account(edit tx, id, permission, database)
     http.empty(204)
   })
+}
+
+// Older builds gave every admin the same role, so those rank by when they joined. That order
+// follows the clock, which is why it isn't used for the rest.
+fn is_earlier_peer(all: members.Members, id: Str, of: Str) -> Bool {
+  if all.get(id)?.role != all.get(of)?.role { return false }
+  all.list().items.first_where(member => member.id == id or member.id == of)?.id != of
 }

@@ -10,6 +10,7 @@
 //   within the capacity, and `State.rules` makes it follow the tunnels.
 // - A router posts a sample for another's tunnel. `State.add_sample` refuses that, and nothing else
 //   adds one.
+// - A stolen admin can't be shut out. `accounts.add_admin_from_env` ranks each new admin highest.
 
 import cores
 import settings
@@ -68,7 +69,7 @@ fn main() {
   }
 
   with saved_state.Store = saved_state_disk.open(database, store_options) {
-    members.add_admin_from_env("ADMIN_NAME", "ADMIN_PASSWORD", database, accounts.admin_role)
+    accounts.add_admin_from_env()
     cores.each(config.core_count(port), _ => {
       http.serve(
         host,
