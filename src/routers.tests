@@ -1,7 +1,10 @@
-import server/scenarios { anonymous, count_writes_containing, power_loss, start, wait }
+import server/scenarios {
+  TestClient, anonymous, count_writes_containing, kill, power_loss, start, wait,
+}
 import server/two_worlds
 import ./helpers {
-  add_router, log_in, post_key, post_sample, post_tunnel, usual, with_server, with_tunnel,
+  add_router, log_in, post_key, post_operator, post_sample, post_tunnel, put_settings, usual,
+  with_server, with_tunnel,
 }
 
 test "a key is shown once, and is listed until it's revoked" with scenarios {
@@ -87,5 +90,57 @@ test "a sample has to be a whole number in range" with scenarios {
     }
 
     expect post_sample(ams1, "ams-fra", 1_000_000_000_000).int_at("number") == 1
+  })
+}
+
+// One page of the routers, each as its name and its count of keys.
+fn routers_in(page: scenarios.Reply) -> List<(Text, Int)> {
+  List.filled_by(Size(page.int_at("items.size")), i => {
+    (page.text_at("items.{i}.name"), page.int_at("items.{i}.key_count"))
+  })
+}
+
+fn revoke_oldest_key(operator: TestClient, router: Str) {
+  id = operator.get("/api/routers/{router}/keys").text_at("keys.0.id")
+  expect operator.delete("/api/routers/{router}/keys/{id}").status() == 204
+}
+
+test "a key can be found, though its maker has gone and its router has no tunnel" with scenarios {
+  with_server(() => {
+    admin = log_in("admin")
+    _ = post_tunnel(admin, "t", "r1")
+    _ = post_key(admin, "ams1")
+    ams1 = add_router(admin, "ams1")
+    ann_id = post_operator(admin, "ann").text_at("id")
+    _ = post_key(log_in("ann"), "fra2")
+    expect admin.delete("/api/operators/{ann_id}").status() == 204
+
+    all: List<(Text, Int)> = [("ams1", 2), ("fra2", 1), ("r1", 0)]
+    expect routers_in(admin.get("/api/routers")) == all
+    kill()
+    start([])
+    expect routers_in(admin.get("/api/routers")) == all
+
+    first = admin.get("/api/routers?limit=2")
+    expect routers_in(first) == [("ams1", 2), ("fra2", 1)]
+    expect admin.get("/api/routers?limit=2&from={first.text_at("next")}").body
+      == `{"items":[{"name":"r1","key_count":0}],"next":null}`
+    for outsider in [anonymous(), ams1] { expect outsider.get("/api/routers").status() == 401 }
+
+    for router in ["fra2", "ams1"] { revoke_oldest_key(admin, router) }
+    _ = put_settings(admin, "t", "r2", usual)
+    expect routers_in(admin.get("/api/routers")) == [("ams1", 1), ("r2", 0)]
+  })
+}
+
+test "the routers take a limit and a cursor as the tunnels do" with scenarios {
+  with_server(() => {
+    admin = log_in("admin")
+    for name in ["a", "b"] { _ = post_tunnel(admin, name, name) }
+    for list in ["/api/tunnels", "/api/routers"] {
+      for limit in [0, 1001] { expect admin.get("{list}?limit={limit}").status() == 400 }
+      expect admin.get("{list}?limit=2").json_at("next") == "null"
+      expect admin.get("{list}?from=not-a-cursor").text_at("items.0.name") == "a"
+    }
   })
 }

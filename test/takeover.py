@@ -19,6 +19,28 @@ def check_admins(thief):
     assert deputy.status("GET", "/api/tunnels") == 401
 
 
+def check_old_keys(boss):
+    def routers():
+        return [(it["name"], it["key_count"]) for it in boss.json("/api/routers")["items"]]
+
+    def move(tunnel, router):
+        path = f"/api/tunnels/{tunnel}"
+        boss.put(path, {"router": router, "policy": boss.json(path)["policy"]})
+
+    assert routers() == [("r1", 2), ("r2", 0)]
+
+    # Once a tunnel has named a router, its keys stay in the list until they're revoked.
+    move("a", "fra2")
+    assert routers() == [("fra2", 1), ("r1", 2), ("r2", 0)]
+    move("a", "r2")
+    assert routers() == [("fra2", 1), ("r1", 2), ("r2", 0)]
+
+    for name, _ in routers():
+        for key in boss.json(f"/api/routers/{name}/keys")["keys"]:
+            assert boss.status("DELETE", f"/api/routers/{name}/keys/{key['id']}") == 204
+    assert routers() == [("r2", 0)]
+
+
 # In this data, admin's password has been changed, and deputy was added at a later start. The tunnel
 # a has the router r1, with two keys, and b has r2, with none. fra2 has a key and no tunnel.
 unpack("data_before_takeover.tar.gz")
@@ -29,5 +51,6 @@ try:
     server.wait()
     server = start(admin="boss")
     check_admins(Client(session))
+    check_old_keys(Client(log_in("boss")))
 finally:
     server.kill()
