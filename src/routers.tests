@@ -1,3 +1,5 @@
+import random
+import tasks
 import server/scenarios {
   TestClient, anonymous, count_writes_containing, kill, power_loss, start, wait,
 }
@@ -141,6 +143,79 @@ test "the routers take a limit and a cursor as the tunnels do" with scenarios {
       for limit in [0, 1001] { expect admin.get("{list}?limit={limit}").status() == 400 }
       expect admin.get("{list}?limit=2").json_at("next") == "null"
       expect admin.get("{list}?from=not-a-cursor").text_at("items.0.name") == "a"
+    }
+  })
+}
+
+fn all_routers(operator: TestClient, limit: Int) -> List<(Text, Int)> {
+  var routers = List<(Text, Int)>(), from = ""
+  loop {
+    page = operator.get("/api/routers?limit={limit}&from={from}")
+    routers.append(routers_in(page))
+    if page.json_at("next") == "null" { return routers }
+    expect page.int_at("items.size") == limit
+    from = page.text_at("next")
+  }
+}
+
+// Does what an admin would after a theft, knowing none of the routers' names.
+fn revoke_every_key(operator: TestClient) {
+  for (router, key_count) in all_routers(operator, 2) {
+    for _ in 0..key_count { revoke_oldest_key(operator, router) }
+  }
+}
+
+// Some of these begin with others, or differ only in case.
+const router_names: List<Text> = ["R", "r", "r-1", "r.1", "r1", "r10"]
+
+test "the list has just the routers with a key or a tunnel, and leads to every key" (seed: u64)
+    with scenarios {
+  with_server(() => {
+    admin = log_in("admin")
+    var rng = random.new(seed), keys = List<(Text, TestClient)>(), router_of = Map<Text, Text>()
+    for _ in 0..25 {
+      router = copy router_names[rng.below(router_names.size)]
+      match rng.below(8) {
+        0..=2 => keys.push((router, add_router(admin, router)))
+        3 | 4 => {
+          at = keys.find_where(((name, _)) => name == router) else continue
+          revoke_oldest_key(admin, router)
+          _ = keys.remove(at)
+        }
+        5 | 6 => {
+          tunnel = "t{rng.below(3)}"
+          if post_tunnel(admin, tunnel, router).status() == 409 {
+            expect put_settings(admin, tunnel, router, usual).status() == 200
+          }
+
+          router_of[tunnel] = router
+        }
+        else => {
+          power_loss()
+          start([])
+        }
+      }
+
+      counted = router_names.map(name => (name, Int(keys.count(key => key.0 == name))))
+      expected = counted.filter(((name, count)) => count > 0 or router_of.values().has(name))
+      expect all_routers(admin, 1 + rng.below(4)) == expected
+    }
+
+    // A key that works gets 404 here.
+    for (_, key) in keys { expect post_sample(key, "unknown", 1).status() == 404 }
+    revoke_every_key(admin)
+    for (_, key) in keys { expect post_sample(key, "unknown", 1).status() == 401 }
+  })
+}
+
+test "whatever fails as keys are made, each one that works can be found" with scenarios {
+  set_time_limit(5m)
+  with_server(() => {
+    admin = log_in("admin")
+    _ = simulate(() => tasks.map_index(2, i => post_key(admin, "r{i}")))
+    revoke_every_key(admin)
+    for i in 0..2 {
+      expect admin.get("/api/routers/r{i}/keys").int_at("keys.size") == 0
     }
   })
 }
