@@ -12,7 +12,7 @@
 6. Only a tunnel's own router can post its samples, and only operators can see its history or change its settings. Only operators can see or change links.
 7. The reservations on a link never add up to more than its capacity, and its `reserved_kbps` is exactly their sum, through races and crashes.
 8. A tunnel that's created with a `start_kbps` has that reservation until its first resize, through restarts too.
-9. Whoever starts the server can shut out every earlier admin.
+9. Whoever starts the server can shut out every earlier admin, and can find and revoke every router key, apart from the older ones that README.md describes.
 
 ## Other rules
 - An overflow wants the size for the highest sample of its run, and the threshold doesn't apply to it. A run has no age limit, so that sample may be from before a long silence, or from a long spell at a maximum or on a full link.

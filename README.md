@@ -48,7 +48,17 @@ If the login fails, the name has been used before, perhaps by the thief, so star
 
     curl -X DELETE 127.0.0.1:8080/api/operators/$ID -b tmp/cookies
 
-List the accounts again, and remove any that the thief may have added. Last, check the tunnels' settings and the links' capacities.
+List the accounts again, and remove any that the thief may have added.
+
+Routers' keys outlast whoever made them. So list the routers, look at when each one's keys were made and by whom, and revoke any that the thief may have:
+
+    curl 127.0.0.1:8080/api/routers -b tmp/cookies
+    curl 127.0.0.1:8080/api/routers/$ROUTER/keys -b tmp/cookies
+    curl -X DELETE 127.0.0.1:8080/api/routers/$ROUTER/keys/$KEY_ID -b tmp/cookies
+
+**A key from a build that had no `GET /api/routers` may be missing from that list.** If its router had no tunnel at the upgrade, it can't be found until a tunnel names that router, or the router is given another key. So look at a router's keys before you give it its first tunnel.
+
+Last, check the tunnels' settings and the links' capacities.
 
 ## The API
 
@@ -63,6 +73,7 @@ List the accounts again, and remove any that the thief may have added. Last, che
 | `GET`, `POST /api/links` | Operators | Lists the links, or creates one from `name` and `capacity_kbps` |
 | `GET`, `PUT /api/links/:name` | Operators | Shows a link with its `reserved_kbps` and `free_kbps`, or replaces its `capacity_kbps` |
 | `GET /api/links/:name/events` | Operators | Sends `changed` when the link changes, or a tunnel on its page, or one of that tunnel's links. Takes the page's `from` |
+| `GET /api/routers` | Operators | Lists each router that has a working key or a tunnel, with its `name` and `key_count` |
 | `GET`, `POST /api/routers/:name/keys` | Operators | Lists a router's keys, or makes one, which is shown only once. Takes an optional `label`, and needs `password` ten minutes after logging in |
 | `DELETE /api/routers/:name/keys/:id` | Operators | Revokes a key |
 | `POST /api/password` | Operators | Takes `old_password` and `password` |
@@ -73,7 +84,7 @@ A `start_kbps` has to be a multiple of the tunnel's step, between its minimum an
 
 A tunnel's `links` lists up to 16 links. A request that would overfill one gets 409, with the error `link_full` and the link's name in its message. A tunnel's `held_by` is the link that's keeping it from growing, or null. A resize's `wanted_kbps` is its size before any cut, and its `limited_by` is the link that cut it, or null.
 
-Lists of tunnels, links and history take `limit` (100, and at most 1,000) and `from`, which is the previous page's `next`. All numbers are whole. Bandwidth goes up to 10^12 kbit/s, a threshold to 10,000%, an interval to 366 days, and a run to 10^9 samples.
+Lists of tunnels, links, routers and history take `limit` (100, and at most 1,000) and `from`, which is the previous page's `next`. All numbers are whole. Bandwidth goes up to 10^12 kbit/s, a threshold to 10,000%, an interval to 366 days, and a run to 10^9 samples.
 
 ## What's proved, and what's tested
 

@@ -8,5 +8,5 @@ limits src/main.stet
   may edit ($DATA or data) including $MORE_DATA
   nobody may use saved_state.Tx.skip_proof
   only src/accounts may use members.allowed_by_app
-  only src/routers may use src/state.State.add_sample
+  only src/routers may use src/state.State.add_sample, api_keys.create, api_keys.add
   only src/state may use error.any_text

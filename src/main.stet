@@ -11,6 +11,8 @@
 // - A router posts a sample for another's tunnel. `State.add_sample` refuses that, and nothing else
 //   adds one.
 // - A stolen admin can't be shut out. `accounts.add_admin_from_env` ranks each new admin highest.
+// - A router's key can't be found. Only src/routers makes one, and it notes the router in the same
+//   change. `State.rules` never lets that go.
 
 import cores
 import settings

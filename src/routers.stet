@@ -7,16 +7,46 @@ import server/api_keys { Key }
 import server/http { Created, Reply, Request, Response, SignedIn }
 import server/members
 import server/verbs { Verbs }
+import ./listing { Listing, Wanted }
 import ./policy { Kbps }
 import ./state { database, Name, State }
 
 pub fn add_routes(edit router: http.Router<Text>) {
+  router.read("GET /api/routers", list)
   router.with(members.slow, group => group.write("POST /api/routers/:name/keys", create_key))
   router.read("GET /api/routers/:name/keys", list_keys)
   router.write("DELETE /api/routers/:name/keys/:id", revoke_key)
 
   router.with(http.Options { caller_kinds: ["team_key"] }, group => {
     group.write("POST /api/tunnels/:name/samples", add_sample)
+  })
+}
+
+data RouterView is Json { name: Text, key_count: Int }
+
+// The names come from two tables, so the store's own cursors don't fit. As with those, any text
+// that isn't one gets the first page.
+const cursor_prefix = "after-"
+
+fn list(_: SignedIn<Text>, request: Request, wanted: Wanted) -> Listing<RouterView> {
+  all_members = database.members()
+  database.read(request, state => {
+    var items = List<RouterView>()
+    var last_seen: Text = wanted.from.strip_prefix(cursor_prefix) else ""
+    while state.router_after(last_seen) is some(name) {
+      key_count = api_keys.list(all_members, :team(name)).size
+      if key_count > 0 or state.has_tunnel_for(name) {
+        if items.size == wanted.limit {
+          return Listing { items, next: "{cursor_prefix}{items[items.size - 1].name}" }
+        }
+
+        items.push(RouterView { name, key_count })
+      }
+
+      last_seen = name
+    }
+
+    Listing { items, next: none }
   })
 }
 
@@ -32,7 +62,10 @@ fn create_key(caller: SignedIn<Text>, request: Request, name: Name, new: NewKey)
     new.label,
     database,
     password_grace: 10m,
-    (_, _, key) => Created(key).respond(),
+    (state, _, key) => {
+      state.note_key_holder(name)
+      Created(key).respond()
+    },
     rights: :team(name),
   )
 }

@@ -25,12 +25,17 @@ pub data Tunnel {
   links: Path = [],
 }
 
-pub data TunnelIndexes { interval_ends: store.Due, link: store.Index<Text> }
+pub data TunnelIndexes {
+  interval_ends: store.Due,
+  link: store.Index<Text>,
+  router: store.Index<Text>,
+}
 
 pub TunnelIndexes is store.Indexes<Text, Tunnel> {
   fn add_keys(edit self, _name: Text, tunnel: Tunnel) {
     @interval_ends.add(tunnel.reservation.interval?.ends_at)
     for link in tunnel.links { @link.add(link) }
+    @router.add(tunnel.router)
   }
 }
 
@@ -45,6 +50,9 @@ pub type State {
   pub readonly samples: History<Sample> = store.Table(),
   pub readonly resizes: History<Resize> = store.Table(),
   pub readonly links: store.Table<Text, Link> = store.Table(),
+
+  // The routers that may have keys, which the library can list only by their router's name.
+  pub readonly key_holders: store.Table<Text, ()> = store.Table(),
 }
 
 pub State is store.Tables
@@ -128,6 +136,9 @@ pub fn State.change_settings(
     tunnel.links = path
   }
 
+  // Keys from an older build weren't noted, so this tunnel may be all that shows their router.
+  if router != tunnel.router { @note_key_holder(tunnel.router) }
+
   tunnel.router = router
   if not tunnel.reservation.set_policy(policy, now) {
     fail error.conflict("these settings don't allow the current reservation", code: "not_allowed")
@@ -182,6 +193,23 @@ pub fn State.add_sample(edit self, name: Str, router: Str, kbps: Kbps, now: Mome
 
 fn not_its_tunnel() -> error.Error { error.not_found("this router has no such tunnel") }
 
+pub fn State.note_key_holder(edit self, router: Str) {
+  claim @key_holders.row(router) is not none
+
+  @key_holders.put(router, ())
+}
+
+// The first router after `name` that has a tunnel, or may have keys.
+pub fn State.router_after(self, name: Str) -> Text? {
+  tunnels = @tunnels.all_by(it => it.router).after(name).limit(1).values()
+  key_holders = @key_holders.all().after(name).limit(1).keys()
+  (key_holders + tunnels.map<Text>(tunnel => tunnel.router)).min()
+}
+
+pub fn State.has_tunnel_for(self, router: Str) -> Bool {
+  @tunnels.count_by(it => it.router, router) > 0
+}
+
 // Saves a tunnel after one step, along with the resize that the step made.
 fn State.save(edit self, name: Str, take tunnel: Tunnel, resize: Resize?) {
   proved require if resize is some(made) {
@@ -218,7 +246,7 @@ pub State is saved_state.Stored {
   // saved.
   fn rules(before: State, after: State, edit tx: Tx) {
     // A new table won't compile until it's listed here.
-    State { tunnels, samples, resizes, links } = after
+    State { tunnels, samples, resizes, links, key_holders } = after
 
     none_removed = tunnels.all_changes(before.tunnels, (_, _, tunnel) => tunnel is not none)
     kept_none_removed = tx.keeps_rule("a tunnel is never removed", none_removed)
@@ -227,6 +255,11 @@ pub State is saved_state.Stored {
     links_stay = links.all_changes(before.links, (_, _, link) => link is not none)
     kept_links_stay = tx.keeps_rule("a link is never removed", links_stay)
     proved require kept_links_stay
+
+    holders_stay = key_holders.all_changes(before.key_holders, (_, _, row) => row is not none)
+    kept_holders_stay =
+      tx.keeps_rule("a router that may have keys is never forgotten", holders_stay)
+    proved require kept_holders_stay
 
     only_added = samples.all_old_rows(before.samples, _ => false)
       and resizes.all_old_rows(before.resizes, _ => false)

@@ -51,6 +51,13 @@ test "a link stays" {
   expect rule_broken_from(before, state => state.links.remove("core")) == "a link is never removed"
 }
 
+test "a router that may have keys stays" {
+  var before = State {}
+  before.note_key_holder("r")
+  expect rule_broken_from(before, state => state.key_holders.remove("r"))
+    == "a router that may have keys is never forgotten"
+}
+
 test "a tunnel's count matches its saved samples" {
   expect broken_rule(state => state.add_sample("t", "r", 300, later)) == ""
 
