@@ -1,0 +1,91 @@
+#!/usr/bin/env python3
+# Watches the built server's /healthz while its real files can't grow, and while its data folder is
+# replaced.
+import os
+import resource
+import shutil
+import time
+
+from client import Client, log_in, start
+
+NAME = "x" * 64
+TUNNEL = f"/api/tunnels/{NAME}"
+LARGEST_KBPS = 10**12
+
+
+def health():
+    return Client({}).status("GET", "/healthz")
+
+
+def await_health(status, seconds):
+    deadline = time.monotonic() + seconds
+    while health() != status:
+        assert time.monotonic() < deadline, f"/healthz didn't give {status} within {seconds} s"
+        time.sleep(0.2)
+
+
+def limit_files(server, size):
+    resource.prlimit(server.pid, resource.RLIMIT_FSIZE, (size, resource.RLIM_INFINITY))
+
+
+# Each of its samples resizes it and its 16 links, and so takes as much room as a sample can.
+def add_largest_tunnel(operator):
+    links = [f"{n}-".ljust(64, "x") for n in range(16)]
+    for link in links:
+        operator.json("/api/links", {"name": link, "capacity_kbps": LARGEST_KBPS})
+    policy = {
+        "min_kbps": LARGEST_KBPS // 2,
+        "max_kbps": LARGEST_KBPS,
+        "step_kbps": 1,
+        "threshold_percent": 10,
+        "interval_seconds": 3600,
+        "overflow_samples": 1,
+    }
+    operator.json("/api/tunnels", {"name": NAME, "router": NAME, "policy": policy, "links": links})
+
+
+def post_sample(session, key):
+    kbps = Client(session).json(TUNNEL)["reserved_kbps"] + 1
+    return Client(key).status("POST", f"{TUNNEL}/samples", {"kbps": kbps}, {"idempotency-key": str(kbps) * 10})
+
+
+def check_reads(session):
+    for path in [TUNNEL, f"{TUNNEL}/samples", f"{TUNNEL}/resizes", "/api/links", "/"]:
+        assert Client(session).status("GET", path) == 200
+
+
+# This leaves room for small saves, but not for another sample.
+def check_full_files(server, session, key):
+    limit_files(server, 1_000_000)
+    assert next(status for _ in range(2000) if (status := post_sample(session, key)) != 201) == 507
+    await_health(503, 10)
+
+    until = time.monotonic() + 22
+    while time.monotonic() < until:
+        assert health() == 503
+        check_reads(session)
+        time.sleep(0.2)
+
+    limit_files(server, resource.RLIM_INFINITY)
+    await_health(200, 30)
+    assert post_sample(session, key) == 201
+
+
+def check_replaced_folder(session, key):
+    os.rename("data", "moved")
+    shutil.copytree("moved", "data")
+    assert post_sample(session, key) == 503
+    await_health(503, 10)
+    check_reads(session)
+
+
+server = start()
+try:
+    session = log_in()
+    key = {"authorization": "Bearer " + Client(session).json(f"/api/routers/{NAME}/keys", {})["key"]}
+    add_largest_tunnel(Client(session))
+    assert health() == 200
+    check_full_files(server, session, key)
+    check_replaced_folder(session, key)
+finally:
+    server.kill()
