@@ -1,5 +1,8 @@
 // What /healthz says while samples can and can't be saved.
-import server/scenarios { anonymous, becomes_true, consistently, set_disk_fault }
+import random
+import server/scenarios {
+  DiskFault, TestClient, anonymous, becomes_true, consistently, kill, set_disk_fault, start,
+}
 import ./helpers { hourly, post_sample, post_tunnel, with_tunnel }
 
 fn health() -> Int { anonymous().get("/healthz").status() }
@@ -29,5 +32,50 @@ test "a request that's refused for its own fault doesn't affect it" with scenari
     expect post_sample(ams1, "unknown", 1).status() == 404
     expect post_tunnel(admin, "ams-fra", "ams1").status() == 409
     expect consistently(30s, () => health() == 200)
+  })
+}
+
+// These are refused whatever state the disk is in.
+fn send_bad_requests(admin: TestClient, ams1: TestClient) {
+  once = ams1.with_header("idempotency-key", "once")
+  for reply in [
+    post_sample(ams1, "ams-fra", -1),
+    post_sample(ams1, "unknown", 1),
+    post_sample(admin, "ams-fra", 1),
+    post_sample(once, "ams-fra", 2),
+    ams1.post("/api/tunnels/ams-fra/samples", " ".repeat(70_000)),
+    post_tunnel(admin, "ams-fra", "ams1"),
+  ] {
+    expect reply.status() >= 400
+  }
+}
+
+const disk_states: List<DiskFault> = [:ok, :full, :error]
+
+test "it follows the disk, through restarts and with or without samples" (seed: u64)
+    with scenarios {
+  with_tunnel(hourly, (admin, ams1) => {
+    expect post_sample(ams1.with_header("idempotency-key", "once"), "ams-fra", 1).status() == 201
+    var rng = random.new(seed)
+    for _ in 0..4 {
+      disk = copy disk_states[rng.below(disk_states.size)]
+      set_disk_fault(disk, optional: true)
+      (status, time_limit) = if disk is :ok { (200, 30s) } else { (503, 10s) }
+      if disk is not :error and rng.below(3) == 0 {
+        kill()
+        start([])
+        expect health() == status
+      }
+
+      if disk is not :ok and rng.below(2) == 0 {
+        expect post_sample(ams1, "ams-fra", 1).status() >= 500
+      }
+
+      expect becomes_true(time_limit, () => health() == status)
+      send_bad_requests(admin, ams1)
+      expect consistently(20s, () => health() == status)
+      expect admin.get("/api/tunnels/ams-fra/samples").status() == 200
+      expect (post_sample(ams1, "ams-fra", 1).status() == 201) == (status == 200)
+    }
   })
 }
