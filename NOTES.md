@@ -13,6 +13,7 @@
 7. The reservations on a link never add up to more than its capacity, and its `reserved_kbps` is exactly their sum, through races and crashes.
 8. A tunnel that's created with a `start_kbps` has that reservation until its first resize, through restarts too.
 9. Whoever starts the server can shut out every earlier admin, and can find and revoke every router key, apart from the older ones that README.md describes.
+10. `/healthz` doesn't go on saying "ok" while samples can't be saved.
 
 ## Other rules
 - An overflow wants the size for the highest sample of its run, and the threshold doesn't apply to it. A run has no age limit, so that sample may be from before a long silence, or from a long spell at a maximum or on a full link.
@@ -39,6 +40,8 @@
 - There's no limit on how many samples a router may post, so one that runs wild can fill the disk.
 - A router that posts for another's tunnel gets 404, as if there were no such tunnel.
 - An open page says when it's out of date, and keeps trying. It waits up to 30 s for each refresh. If its connection dies silently, it catches up or says so within a minute.
+- The server makes a small trial save every 5 s, even when it's idle. `/healthz` gives 503 if the last one failed or has hung for 15 s, and for 15 s after a sample's save fails. So damage that stops only some samples shows for 15 s after each. A request that's refused for its own fault never counts.
+- After a failure or a start, `/healthz` gives 200 only once there's room for a save of 16 KB, which is more than any sample needs.
 
 ### Links
 - A tunnel crosses up to 16 different links, in order, and its whole reservation counts on each. A `links` that's null, or that names an unknown link, gets 400 even if the request would also get 409.

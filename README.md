@@ -65,6 +65,7 @@ Last, check the tunnels' settings and the links' capacities.
 | Route | Who | What it does |
 |-|-|-|
 | `POST /api/tunnels/:name/samples` | The tunnel's router | Takes `kbps`, and replies with the reservation. Send a new `Idempotency-Key` header with each sample. A retry that has the same one isn't counted twice, if it comes within a day and uses the same router key |
+| `GET /healthz` | Anyone | Gives 200, or 503 while samples can't be saved |
 | `POST /api/login` | Anyone | Takes `name` and `password`, and sets a cookie |
 | `GET`, `POST /api/tunnels` | Operators | Lists the tunnels, or creates one from `name`, `router` and `policy`, and optionally `links` and `start_kbps` |
 | `GET`, `PUT /api/tunnels/:name` | Operators | Shows a tunnel, or replaces its `router` and `policy`, and its `links` if they're given |
@@ -79,6 +80,8 @@ Last, check the tunnels' settings and the links' capacities.
 | `POST /api/password` | Operators | Takes `old_password` and `password` |
 | `GET`, `POST /api/operators` | Admins | Lists the operators, or adds one from `name` and `password` |
 | `DELETE /api/operators/:id` | Admins | Removes an operator, or an admin who was added before the caller, and ends their sessions |
+
+`/healthz` gives 503 within 10 s of samples becoming impossible to save, as with a full disk or a replaced data folder, and 200 within 30 s of that ending. The log gives the cause. Operators who are logged in can still read meanwhile, so have it ring an alarm, and don't have a proxy or a supervisor take the server away for it.
 
 A `start_kbps` has to be a multiple of the tunnel's step, between its minimum and its maximum. Any other gets 400, with the `field` "start_kbps". If it's left out or null, the tunnel starts at the lowest such size. It isn't a setting, so `PUT` refuses it.
 

@@ -13,6 +13,7 @@
 // - A stolen admin can't be shut out. `accounts.add_admin_from_env` ranks each new admin highest.
 // - A router's key can't be found. Only src/routers makes one, and it notes the router in the same
 //   change. `State.rules` never lets that go.
+// - /healthz says "ok" while samples can't be saved. src/saving keeps trying a save.
 
 import cores
 import settings
@@ -32,6 +33,7 @@ import ./links
 import ./list_page
 import ./live
 import ./routers
+import ./saving
 import ./state { database }
 import ./tunnels
 
@@ -43,9 +45,9 @@ fn add_routes(edit router: http.Router<Text>) {
   links.add_routes(edit router)
   live.add_routes(edit router)
   routers.add_routes(edit router)
+  saving.add_routes(edit router)
   tunnels.add_routes(edit router)
   intervals.add_job(edit router)
-  router.health("/healthz", () => true)
 }
 
 fn sign_in(request: http.SignInRequest) -> auth.SignIn<Text> {
@@ -70,8 +72,10 @@ fn main() {
     max_idempotency_keys_per_caller: system.no_limit,
   }
 
-  with saved_state.Store = saved_state_disk.open(database, store_options) {
+  with saved_state.Store = saved_state_disk.open(database, store_options),
+      saving.Saving = saving.Signs() {
     accounts.add_admin_from_env()
+    saving.make_trial()  // so that /healthz is right from its first answer
     cores.each(config.core_count(port), _ => {
       http.serve(
         host,

@@ -9,6 +9,7 @@ import server/members
 import server/verbs { Verbs }
 import ./listing { Listing, Wanted }
 import ./policy { Kbps }
+import ./saving
 import ./state { database, Name, State }
 
 pub fn add_routes(edit router: http.Router<Text>) {
@@ -87,6 +88,10 @@ data NewSample is Json { kbps: Kbps }
 data Receipt is Json { number: Int, reserved_kbps: Kbps }
 
 fn add_sample(caller: SignedIn<Text>, request: Request, name: Name, new: NewSample) -> Response {
+  saving.watch(() => save_sample(caller, request, name, new))
+}
+
+fn save_sample(caller: SignedIn<Text>, request: Request, name: Name, new: NewSample) -> Response {
   database.write(request, caller, (state, tx) => {
     claim if succeeds { State.add_sample returned _ }
     claim before State.add_sample(_, tunnel_name, router, kbps, _) {

@@ -79,3 +79,44 @@ test "it follows the disk, through restarts and with or without samples" (seed: 
     }
   })
 }
+
+test "a sample that's refused counts, even if the next trial passes" with scenarios {
+  with_tunnel(hourly, (_, ams1) => {
+    set_disk_fault(:error)
+    expect post_sample(ams1, "ams-fra", 1).status() >= 500
+    set_disk_fault(:ok)
+    expect consistently(10s, () => health() == 503)
+    expect becomes_true(20s, () => health() == 200)
+  })
+}
+
+test "a sample that's sent slowly, or twice at once, doesn't affect it" with scenarios {
+  with_tunnel(hourly, (_, ams1) => {
+    for time in [29s, 31s, 59s, 90s] {
+      _ = post_sample(ams1.with_timeout(2m).with_slow_body(time), "ams-fra", 1)
+      expect consistently(1s, () => health() == 200)
+    }
+
+    twice = ams1.with_header("idempotency-key", "twice")
+    _ = simulate(only: [], () => tasks.map_index(3, i => post_sample(twice, "ams-fra", i / 2)))
+    expect consistently(1s, () => health() == 200)
+  })
+}
+
+test "a trial that hangs counts as failed" {
+  var signs = Signs()
+  now = Clock.monotonic()
+  signs.end_trial(true)
+  signs.begin_trial(now)
+  expect signs.is_possible(now + 14s) and not signs.is_possible(now + 15s)
+}
+
+test "SIGTERM during a trial is a clean exit" with scenarios {
+  with_tunnel(hourly, (_, _) => {
+    since = scenarios.checkpoint()
+    set_disk_fault(:slow(2s))
+    scenarios.wait(6s)
+    scenarios.send_sigterm()
+    expect since.exit_codes() == [0]
+  })
+}

@@ -45,6 +45,8 @@ pub data Sample { at: Moment, kbps: Kbps, reserved_kbps: Kbps }
 // Rows by their tunnel's name and a number that counts from 1. They pile up, so they're on disk.
 pub type History<Row: store.DiskRow + Copy + Owned> = store.Table<(Text, Int), Row, store.OnDisk>
 
+data Trial { at: Moment, padding: Text }
+
 pub type State {
   pub readonly tunnels: store.Table<Text, Tunnel, store.InMemory, TunnelIndexes> = store.Table(),
   pub readonly samples: History<Sample> = store.Table(),
@@ -53,6 +55,9 @@ pub type State {
 
   // The routers that may have keys, which the library can list only by their router's name.
   pub readonly key_holders: store.Table<Text, ()> = store.Table(),
+
+  // The latest trial save. It's on disk, since the store may refuse just the tables that are there.
+  trials: store.Table<Int, Trial, store.OnDisk> = store.Table(),
 }
 
 pub State is store.Tables
@@ -210,6 +215,10 @@ pub fn State.has_tunnel_for(self, router: Str) -> Bool {
   @tunnels.count_by(it => it.router, router) > 0
 }
 
+pub fn State.save_trial(edit self, now: Moment, size: Size) {
+  @trials.put(0, Trial { at: now, padding: "x".repeat(size) })
+}
+
 // Saves a tunnel after one step, along with the resize that the step made.
 fn State.save(edit self, name: Str, take tunnel: Tunnel, resize: Resize?) {
   proved require if resize is some(made) {
@@ -246,7 +255,7 @@ pub State is saved_state.Stored {
   // saved.
   fn rules(before: State, after: State, edit tx: Tx) {
     // A new table won't compile until it's listed here.
-    State { tunnels, samples, resizes, links, key_holders } = after
+    State { tunnels, samples, resizes, links, key_holders, trials: _ } = after
 
     none_removed = tunnels.all_changes(before.tunnels, (_, _, tunnel) => tunnel is not none)
     kept_none_removed = tx.keeps_rule("a tunnel is never removed", none_removed)
