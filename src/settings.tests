@@ -1,5 +1,6 @@
 // Changes of settings that leave some of them out.
 import json
+import random
 import tasks
 import server/scenarios { TestClient }
 import ./helpers { add_router, hourly, post_sample, post_starting_at, with_links }
@@ -82,5 +83,52 @@ test "a tunnel has to exist to be changed, and needs a whole policy to be create
 
     partial = `{"name":"new","router":"r2","policy":{"threshold_percent":20}}`
     expect admin.post("/api/tunnels", partial).status() == 400
+  })
+}
+
+// Each of a policy's fields, with values to give it. Some don't go together, or don't allow 40,000.
+const choices: List<(Text, List<Int>)> = [
+  ("min_kbps", [1000, 0, 40_000, 40_001, 200_000]),
+  ("max_kbps", [100_000, 40_000, 30_000, 300_000, 700]),
+  ("step_kbps", [500, 1, 1000, 3000, 400_000]),
+  ("threshold_percent", [10, 0, 20, 10_000]),
+  ("interval_seconds", [3600, 1, 7200]),
+  ("overflow_samples", [3, 1, 5]),
+]
+
+const paths = [`[]`, `["core"]`, `["spare","core"]`, `["tiny"]`, `["unknown"]`]
+
+test "any change ends just as if the settings that it leaves out had been sent too" (seed: u64)
+    with scenarios {
+  with_links([("core", 100_000), ("spare", 100_000), ("tiny", 1)], (admin, _) => {
+    for name in ["t", "twin"] { _ = post_starting_at(admin, name, "40000", ["core"]) }
+    var rng = random.new(seed)
+    for _ in 0..25 {
+      was = admin.get("/api/tunnels/twin")
+      var named_policy = json.object(), whole_policy = json.object(), names_a_field = false
+      for (field, values) in choices {
+        var value = was.int_at("policy.{field}")
+        if rng.below(4) == 0 {
+          value = values[rng.below(values.size)]
+          named_policy = named_policy.put(field, value)
+          names_a_field = true
+        }
+
+        whole_policy = whole_policy.put(field, value)
+      }
+
+      var named = json.object(), whole = json.object().object("policy", whole_policy)
+      if names_a_field { named = named.object("policy", named_policy) }
+      for (field, new) in [("router", "\"r{rng.below(3)}\""), ("links", paths[rng.below(5)])] {
+        is_named = rng.below(3) == 0
+        if is_named { named = named.raw(field, new) }
+        whole = whole.raw(field, if is_named { new } else { was.json_at(field) })
+      }
+
+      (reply, twins) = (put(admin, named.finish()), admin.put("/api/tunnels/twin", whole.finish()))
+      expect reply.status() == twins.status() and reply.body == twins.body.replace("twin", "t")
+      expect admin.get("/api/tunnels/t").body
+        == admin.get("/api/tunnels/twin").body.replace("twin", "t")
+    }
   })
 }
