@@ -14,6 +14,7 @@
 8. A tunnel that's created with a `start_kbps` has that reservation until its first resize, through restarts too.
 9. Whoever starts the server can shut out every earlier admin, and can find and revoke every router key, apart from the older ones that README.md describes.
 10. `/healthz` doesn't go on saying "ok" while samples can't be saved.
+11. A change of settings alters only the settings that it names.
 
 ## Other rules
 - An overflow wants the size for the highest sample of its run, and the threshold doesn't apply to it. A run has no age limit, so that sample may be from before a long silence, or from a long spell at a maximum or on a full link.

@@ -68,7 +68,7 @@ Last, check the tunnels' settings and the links' capacities.
 | `GET /healthz` | Anyone | Gives 200, or 503 while samples can't be saved |
 | `POST /api/login` | Anyone | Takes `name` and `password`, and sets a cookie |
 | `GET`, `POST /api/tunnels` | Operators | Lists the tunnels, or creates one from `name`, `router` and `policy`, and optionally `links` and `start_kbps` |
-| `GET`, `PUT /api/tunnels/:name` | Operators | Shows a tunnel, or replaces its `router` and `policy`, and its `links` if they're given |
+| `GET`, `PUT /api/tunnels/:name` | Operators | Shows a tunnel, or changes any of its `router`, its `links` and the fields of its `policy` |
 | `GET /api/tunnels/:name/samples`, `/resizes` | Operators | Lists its history, newest first |
 | `GET /api/tunnels/:name/events` | Operators | Sends a server-sent event, `changed`, when the tunnel or one of its links changes |
 | `GET`, `POST /api/links` | Operators | Lists the links, or creates one from `name` and `capacity_kbps` |
@@ -84,6 +84,8 @@ Last, check the tunnels' settings and the links' capacities.
 `/healthz` gives 503 within 10 s of samples becoming impossible to save, as with a full disk or a replaced data folder, and 200 within 30 s of that ending. The log gives the cause. Operators who are logged in can still read meanwhile, so have it ring an alarm, and don't have a proxy or a supervisor take the server away for it.
 
 A `start_kbps` has to be a multiple of the tunnel's step, between its minimum and its maximum. Any other gets 400, with the `field` "start_kbps". If it's left out or null, the tunnel starts at the lowest such size. It isn't a setting, so `PUT` refuses it.
+
+A `PUT` changes only the settings that it names, as in `{"policy": {"threshold_percent": 20}}`. The rest keep the values that they have when it's saved, and the result is accepted or refused as if it had been sent whole. A null or an unknown field gets 400.
 
 A tunnel's `links` lists up to 16 links. A request that would overfill one gets 409, with the error `link_full` and the link's name in its message. A tunnel's `held_by` is the link that's keeping it from growing, or null. A resize's `wanted_kbps` is its size before any cut, and its `limited_by` is the link that cut it, or null.
 

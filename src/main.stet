@@ -14,6 +14,8 @@
 // - A router's key can't be found. Only src/routers makes one, and it notes the router in the same
 //   change. `State.rules` never lets that go.
 // - /healthz says "ok" while samples can't be saved. src/saving keeps trying a save.
+// - A change of settings alters one that it doesn't name. `State.change_settings` fills in the rest
+//   from the saved tunnel, inside the change.
 
 import cores
 import settings

@@ -4,7 +4,7 @@
 import error
 import random
 import server/saved_state
-import ./policy { Policy }
+import ./policy { Policy, PolicyChange }
 import ./reservation { Cut, Reason, Resize }
 import ./state { Name, Path, Sample, State }
 
@@ -181,6 +181,26 @@ pub fn Setup.to_policy(self, unit: Duration) -> Policy {
   }
 }
 
+pub type Field = min | max | step | threshold | length | run
+
+// A change that gives just these fields the values that `to_policy` does.
+pub fn Setup.to_change(self, unit: Duration, fields: [Field]) -> PolicyChange {
+  whole = @to_policy(unit)
+  var change = PolicyChange {}
+  for field in fields {
+    match field {
+      :min => change.min_kbps = whole.min_kbps
+      :max => change.max_kbps = whole.max_kbps
+      :step => change.step_kbps = whole.step_kbps
+      :threshold => change.threshold_percent = whole.threshold_percent
+      :length => change.interval_seconds = whole.interval_seconds
+      :run => change.overflow_samples = whole.overflow_samples
+    }
+  }
+
+  change
+}
+
 // One name begins with the other, as their rows' keys then do.
 pub type TunnelName = t | t2
 pub type RouterName = r | r2
@@ -272,7 +292,7 @@ fn play(events: [Event]) {
         path = choice.links().map(links => Path(links.map(link => Name(link))))
         is_saved = save(edit state, now, it => {
           if network.tunnels.has(name) {
-            it.change_settings(name, router.name, policy, now, path)
+            it.change_settings(name, Name(router.name), setup.to_change(1s, Field.all), now, path)
           } else {
             it.add_tunnel(name, router.name, policy, now, path else [], start_kbps)
           }

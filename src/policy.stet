@@ -20,6 +20,41 @@ pub data Policy is Json {
   where min_kbps.round_up(step_kbps) <= max_kbps,
     "needs a multiple of step_kbps between min_kbps and max_kbps"
 
+// The fields to change in a policy. Limits and a step that can't work are refused as they're read.
+pub data PolicyChange {
+  min_kbps: Kbps? = none,
+  max_kbps: Kbps? = none,
+  step_kbps: Step? = none,
+  threshold_percent: Percent? = none,
+  interval_seconds: IntervalSeconds? = none,
+  overflow_samples: RunLength? = none,
+}
+  where if (min_kbps, max_kbps, step_kbps) is (some(low), some(high), some(step)) {
+    low.round_up(step) <= high
+  } else {
+    true
+  }, "needs a multiple of step_kbps between min_kbps and max_kbps"
+
+pub PolicyChange is Json { null_is_none = false }
+
+// Returns none if the result would allow no size.
+pub fn Policy.changed_by(self, change: PolicyChange) -> Policy? {
+  claim if change == (PolicyChange {}) { result == self }
+
+  min_kbps = change.min_kbps else @min_kbps
+  max_kbps = change.max_kbps else @max_kbps
+  step_kbps = change.step_kbps else @step_kbps
+  if min_kbps.round_up(step_kbps) > max_kbps { return none }
+  Policy {
+    min_kbps,
+    max_kbps,
+    step_kbps,
+    threshold_percent: change.threshold_percent else @threshold_percent,
+    interval_seconds: change.interval_seconds else @interval_seconds,
+    overflow_samples: change.overflow_samples else @overflow_samples,
+  }
+}
+
 // Whether a reservation may have this size.
 pub fn Policy.allows(self, kbps: Kbps) -> Bool {
   @min_kbps <= kbps <= @max_kbps and kbps % @step_kbps == 0

@@ -4,7 +4,7 @@ part capacity, history_claims
 import error
 import server/saved_state { Tx }
 import server/store
-import ./policy { Kbps, Policy }
+import ./policy { Kbps, Policy, PolicyChange }
 import ./reservation { Reservation, Resize, Room }
 
 // The name of a tunnel, a router or a link. It can go in a URL's path as it is.
@@ -107,12 +107,12 @@ pub fn State.add_tunnel(
   @tunnels.insert(name, Tunnel { router, reservation, links })
 }
 
-// If `links` is none, the tunnel keeps its own.
+// The tunnel keeps each setting that's none.
 pub fn State.change_settings(
   edit self,
   name: Str,
-  router: Name,
-  policy: Policy,
+  router: Name?,
+  change: PolicyChange,
   now: Moment,
   links: Path? = none,
 ) {
@@ -121,13 +121,15 @@ pub fn State.change_settings(
   claim succeeds
     == ((old @tunnels).row(name) is some(was)
       and @tunnels.row(name) is some(tunnel)
+      and was.reservation.policy.changed_by(change) is some(policy)
       and policy.allows(tunnel.reservation.kbps)
       and if links is some(path) {
         (old self).has_room(tunnel.reservation.kbps, was.links, path)
       })
 
   claim if succeeds and (old @tunnels).row(name) is some(was) {
-    @has_settings(name, router, policy, links else was.links)
+    was.reservation.policy.changed_by(change) is some(policy)
+      and @has_settings(name, router else was.router, policy, links else was.links)
   }
 
   claim @tunnels.differs_only_at(old @tunnels, name)
@@ -135,16 +137,23 @@ pub fn State.change_settings(
   @end_interval(name, now)
 
   var tunnel = @tunnel(name)
+  policy = tunnel.reservation.policy.changed_by(change) else {
+    refusal = error.bad_request("needs a multiple of step_kbps between min_kbps and max_kbps")
+    fail error.with_field(refusal, "policy")
+  }
+
   if links is some(path) {
     @check_links_exist(path)
     @move_reservation(tunnel.reservation.kbps, from: tunnel.links, to: path)
     tunnel.links = path
   }
 
-  // Keys from an older build weren't noted, so this tunnel may be all that shows their router.
-  if router != tunnel.router { @note_key_holder(tunnel.router) }
+  if router is some(new_router) and new_router != tunnel.router {
+    // Keys from an older build weren't noted, so this tunnel may be all that shows their router.
+    @note_key_holder(tunnel.router)
+    tunnel.router = new_router
+  }
 
-  tunnel.router = router
   if not tunnel.reservation.set_policy(policy, now) {
     fail error.conflict("these settings don't allow the current reservation", code: "not_allowed")
   }

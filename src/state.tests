@@ -170,7 +170,9 @@ test "an interval can't be ended early" {
 test "an interval that has ended can't be passed over" {
   var before = resized_once()
   before.add_sample("t", "r", 200, start + 1m)
-  expect rule_broken_from(before, state => state.change_settings("t", "r2", usual, later)) == ""
+  longer_run = PolicyChange { overflow_samples: 3 }
+  expect rule_broken_from(before, state => state.change_settings("t", "r2", longer_run, later))
+    == ""
   expect rule_broken_from(before, state => {
     _ = state.tunnels.update("t", tunnel => tunnel.router = "r2")
   }) == uncaused

@@ -3,7 +3,7 @@ import json { Json }
 import server/http { Created, Reply, Request, Response, SignedIn }
 import server/verbs { Verbs }
 import ./listing { Listing, Wanted }
-import ./policy { Kbps, Policy }
+import ./policy { Kbps, Policy, PolicyChange }
 import ./reservation { Reason, Resize }
 import ./state { database, Name, Path, State }
 
@@ -64,8 +64,8 @@ fn create(caller: SignedIn<Text>, request: Request, new: NewTunnel) -> Response 
 
 fn show(_: SignedIn<Text>, name: Name) -> TunnelView { view(database.state(), name) }
 
-// A null for `links` is refused, since it could mean either no links or no change.
-data Settings { router: Name, policy: Policy, links: Path? }
+// What's left out keeps its value. A null is refused, since it could also mean to clear a setting.
+data Settings { router: Name?, policy: PolicyChange = PolicyChange {}, links: Path? }
 Settings is Json { null_is_none = false }
 
 fn change_settings(
@@ -75,6 +75,11 @@ fn change_settings(
   new: Settings,
 ) -> Response {
   database.write(request, caller, (state, tx) => {
+    claim if succeeds { State.change_settings returned _ }
+    claim before State.change_settings(_, tunnel_name, router, change, _, links) {
+      tunnel_name == name and router == new.router and change == new.policy and links == new.links
+    }
+
     state.change_settings(name, new.router, new.policy, tx.now, new.links)
     http.json_of(200, view(state, name))
   })
