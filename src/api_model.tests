@@ -122,6 +122,14 @@ test "the server matches the slow model" (seed: u64) with scenarios {
           status = network.configure(name, router.name, policy, choice.links(), start_kbps, now)
           expect reply.status() == status
         }
+        :change(tunnel, new_router, setup, fields, choice) => {
+          (router, change) = (new_router.map<Text>(it => it.name), setup.to_change(tick, fields))
+          var body = json.object().put("policy", change)
+          if router is some(name) { body = body.put("router", name) }
+          if choice.links() is some(links) { body = body.put("links", links) }
+          expect admin.put("/api/tunnels/{tunnel.name}", body.finish()).status()
+            == network.change(tunnel.name, router, change, choice.links(), now)
+        }
         :set_capacity(link, kbps) => {
           reply = if network.capacities.has(link.name) {
             put_capacity(admin, link.name, kbps)

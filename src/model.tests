@@ -2,6 +2,7 @@
 // keeps every sample, counts each interval down, tries every size and adds each link up afresh, and
 // shares no logic with the code. api_model.tests compares it with the running server.
 import error
+import json
 import random
 import server/saved_state
 import ./policy { Policy, PolicyChange }
@@ -140,6 +141,22 @@ pub fn Network.configure(
   @accept(tried, is_new: not @tunnels.has(name))
 }
 
+// Changes just these of a tunnel's settings, and returns the status of the reply.
+pub fn Network.change(
+  edit self,
+  name: Str,
+  router: Text?,
+  change: PolicyChange,
+  links: List<Text>?,
+  now: Moment,
+) -> Int {
+  model = copy (@tunnels.get(name) else return 404)
+  var fields = json.decode<Map<Text, Int>>(json.encode(model.policy))
+  for field, value in json.decode<Map<Text, Int>>(json.encode(change)) { fields[field] = value }
+  whole = json.try_decode<Policy>(json.encode(fields)) else return 400
+  @configure(name, router else model.router, whole, links, none, now)
+}
+
 // Creates a link or changes its capacity, and returns the status of the reply.
 pub fn Network.set_capacity(edit self, link: Str, kbps: Int) -> Int {
   var tried = copy self
@@ -220,6 +237,7 @@ pub fn PathChoice.links(self) -> List<Text>? {
 pub type Event =
   // This creates the tunnel if there's none, and only then is `start_kbps` sent.
   | configure(TunnelName, RouterName, Setup, PathChoice, start_kbps: Small?)
+  | change(TunnelName, RouterName?, Setup, List<Field>, PathChoice)
   | set_capacity(LinkName, Small)  // This creates the link if there's none.
   | sample(TunnelName, Small)
   | stray_sample(TunnelName, RouterName, Small)
@@ -231,24 +249,33 @@ pub fn busy_events(seed: u64, count: Int) -> List<Event> {
   List.filled_by(count, _ => {
     name = TunnelName.all[rng.below(2)]
     router = RouterName.all[rng.below(2)]
-    match rng.below(11) {
+    setup = Setup {
+      min: rng.below(20),
+      room: 10 + rng.below(31),
+      step: 1 + rng.below(4),
+      threshold: rng.below(7) * 10,
+      length: 1 + rng.below(4),
+      run: 1 + rng.below(4),
+    }
+
+    match rng.below(12) {
       0 | 1 => :configure(
         name,
         router,
-        Setup {
-          min: rng.below(20),
-          room: 10 + rng.below(31),
-          step: 1 + rng.below(4),
-          threshold: rng.below(7) * 10,
-          length: 1 + rng.below(4),
-          run: 1 + rng.below(4),
-        },
+        setup,
         PathChoice.all[rng.below(6)],
         if rng.below(2) == 0 { none } else { Small(rng.below(16) * 2) },
       )
       2..=5 => :sample(name, rng.below(41))
       6 => :stray_sample(name, router, rng.below(41))
       7 => :set_capacity(LinkName.all[rng.below(2)], 10 + rng.below(31))
+      8 => :change(
+        name,
+        if rng.below(2) == 0 { none } else { router },
+        setup,
+        Field.all.filter(_ => rng.below(3) == 0),
+        PathChoice.all[rng.below(6)],
+      )
       else => :tick(rng.below(3) > 0)
     }
   })
@@ -300,6 +327,15 @@ fn play(events: [Event]) {
 
         status = network.configure(name, router.name, policy, choice.links(), start_kbps, now)
         expect is_saved == (status < 300)
+      }
+      :change(tunnel, new_router, setup, fields, choice) => {
+        (router, change) = (new_router.map(it => Name(it.name)), setup.to_change(1s, fields))
+        path = choice.links().map(links => Path(links.map(link => Name(link))))
+        expect save(
+          edit state,
+          now,
+          it => it.change_settings(tunnel.name, router, change, now, path),
+        ) == (network.change(tunnel.name, router, change, choice.links(), now) == 200)
       }
       :set_capacity(link, kbps) => {
         is_saved = save(edit state, now, it => {
