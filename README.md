@@ -9,6 +9,8 @@ An HTTP service that keeps each tunnel's bandwidth reservation in line with its 
 
 It listens on `HOST` and `PORT` (127.0.0.1:8080), and keeps its data in `DATA` (data/). A start adds an admin if it's given an `ADMIN_NAME` that hasn't been used before. To serve other machines, put it behind a proxy that does TLS, and set `STET_BEHIND_PROXY=https` and `HOSTS` to its name.
 
+**After the first start, always set `DATA_THERE=1`.** The server then exits with an error if `DATA` has no data. Without it, a mistyped `DATA` starts an empty server, and every router gets 401.
+
 Log in, create a link and a tunnel on it, make a key for its router, and post three samples:
 
     curl 127.0.0.1:8080/api/login -c tmp/cookies --json '{"name": "admin", "password": "a long password"}'
@@ -31,13 +33,28 @@ That tunnel started at its minimum. If you know what one already carries, give i
 
 It has 80,000 reserved at once, with no resize recorded, and can still shrink to 1,000.
 
-Data from before there were links opens as it is. Once a link has been created, the older build refuses the data, so take a backup first if you may go back.
+Data from an older build opens as it is. But once this build has started on it, the older one refuses it, so take a backup first if you may go back.
+
+## Backups
+
+Stop the server with Ctrl-C or SIGTERM, and wait for it to exit, since a copy of a folder that's in use may not open. Then pack its data folder, with `DATA` set as it is for the server:
+
+    (umask 077 && tar -czf backup.tar.gz -C "${DATA:-data}" .)
+
+Start the server again, and move the file to another machine. Keep it private, since it has the hashes of passwords and keys.
+
+To restore it, stop any server that's running, unpack it into a new folder, and start the server there:
+
+    mkdir -m 700 restored && tar -xzf backup.tar.gz -C restored
+    DATA=restored DATA_THERE=1 tmp/main
+
+Everything is then as it was at the backup. That includes passwords and sessions, and any account that you've removed or key that you've revoked since, so do those again. Keys that were made since no longer work.
 
 ## Taking the service back
 
-If an admin's account is stolen, or its password is lost, stop the server and start it with a new name and password:
+If an admin's account is stolen, or its password is lost, stop the server and start it with a new name and password, and its other settings as usual:
 
-    ADMIN_NAME=boss ADMIN_PASSWORD='another long password' tmp/main
+    DATA_THERE=1 ADMIN_NAME=boss ADMIN_PASSWORD='another long password' tmp/main
 
 Log in as that admin, and list the accounts. An admin has a `role` of 1 or more.
 
