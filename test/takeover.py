@@ -1,7 +1,11 @@
 #!/usr/bin/env python3
 # Takes the built server back from a thief, on data from a build that had no way to.
+# ROUTERS sets how many routers the thief's keys are hidden among.
+import os
+
 from client import Client, log_in, start, unpack
 
+ROUTERS = int(os.environ.get("ROUTERS", 2100))
 THIEF = {"name": "admin", "password": "the thief's password"}
 
 
@@ -41,6 +45,16 @@ def check_old_keys(boss):
     assert routers() == [("r2", 0)]
 
 
+# These have the longest names, and the first has as many keys as a router may.
+def check_many_routers(boss):
+    names = [f"{n:09}".ljust(64, "x") for n in range(ROUTERS)]
+    for name in names + names[:1] * 99:
+        boss.json(f"/api/routers/{name}/keys", {})
+    listed = boss.oldest_first("/api/routers")[::-1]
+    assert [it["name"] for it in listed] == names + ["r2"]
+    assert [it["key_count"] for it in listed] == [100] + [1] * (ROUTERS - 1) + [0]
+
+
 # In this data, admin's password has been changed, and deputy was added at a later start. The tunnel
 # a has the router r1, with two keys, and b has r2, with none. fra2 has a key and no tunnel.
 unpack("data_before_takeover.tar.gz")
@@ -51,6 +65,8 @@ try:
     server.wait()
     server = start(admin="boss")
     check_admins(Client(session))
-    check_old_keys(Client(log_in("boss")))
+    boss = Client(log_in("boss"))
+    check_old_keys(boss)
+    check_many_routers(boss)
 finally:
     server.kill()
