@@ -77,7 +77,7 @@ fn main() {
   with saved_state.Store = saved_state_disk.open(database, store_options),
       saving.Saving = saving.Signs() {
     accounts.add_admin_from_env()
-    saving.make_trial()  // so that /healthz is right from its first answer
+    saving.make_trial()  // so that /healthz has something to go on from the start
     cores.each(config.core_count(port), _ => {
       http.serve(
         host,

@@ -88,10 +88,6 @@ data NewSample is Json { kbps: Kbps }
 data Receipt is Json { number: Int, reserved_kbps: Kbps }
 
 fn add_sample(caller: SignedIn<Text>, request: Request, name: Name, new: NewSample) -> Response {
-  saving.watch(() => save_sample(caller, request, name, new))
-}
-
-fn save_sample(caller: SignedIn<Text>, request: Request, name: Name, new: NewSample) -> Response {
   database.write(request, caller, (state, tx) => {
     claim if succeeds { State.add_sample returned _ }
     claim before State.add_sample(_, tunnel_name, router, kbps, _) {
@@ -106,5 +102,8 @@ fn save_sample(caller: SignedIn<Text>, request: Request, name: Name, new: NewSam
     tunnel = state.tunnel(name)
     Created(Receipt { number: tunnel.sample_count, reserved_kbps: tunnel.reservation.kbps })
       .respond()
-  })
+  }) catch e {
+    saving.note_failed_sample(e)
+    fail e
+  }
 }

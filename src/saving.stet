@@ -2,7 +2,7 @@
 // saves of its own, and also hears of each sample that the store refuses.
 import error
 import tasks
-import server/http { Response }
+import server/http
 import server/rules
 import ./state { database }
 
@@ -33,6 +33,7 @@ fn Signs.is_possible(self, now: MonotonicTime) -> Bool {
   @last_trial_passed and not is_stalled and not was_refused
 }
 
+// A trial that was stopped before its end still counts as under way.
 fn Signs.begin_trial(edit self, now: MonotonicTime) { @trial_began_at = @trial_began_at else now }
 
 fn Signs.end_trial(edit self, passed: Bool) {
@@ -65,10 +66,7 @@ pub fn make_trial() {
   Saving.end_trial(true)
 }
 
-// Runs a sample's write, and notes if it fails through no fault of the request.
-pub fn watch(write: fn() -> Response fails error.Error) -> Response {
-  write() catch e {
-    if e.status >= 500 { Saving.note_refusal(Clock.monotonic()) }
-    fail e
-  }
+// Counts a sample's failed write, unless the request itself was at fault.
+pub fn note_failed_sample(failure: error.Error) {
+  if failure.status >= 500 { Saving.note_refusal(Clock.monotonic()) }
 }
