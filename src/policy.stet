@@ -40,6 +40,13 @@ pub PolicyChange is Json { null_is_none = false }
 // Returns none if the result would allow no size.
 pub fn Policy.changed_by(self, change: PolicyChange) -> Policy? {
   claim if change == (PolicyChange {}) { result == self }
+  claim if result is none {
+    every kbps: Kbps {
+      kbps < (change.min_kbps else @min_kbps)
+        or kbps > (change.max_kbps else @max_kbps)
+        or kbps % (change.step_kbps else @step_kbps) != 0
+    }
+  }
 
   min_kbps = change.min_kbps else @min_kbps
   max_kbps = change.max_kbps else @max_kbps
