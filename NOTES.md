@@ -1,7 +1,7 @@
 # Notes
 
 ## Open questions about the spec
-- Should a `start_kbps` that the tunnel's settings don't allow, such as 42,200 with a step of 500, be rounded to a size that they do? The ticket takes any bandwidth, but starting there would break rule 1, and rounding would break rule 8. For now it's refused.
+None.
 
 ## Rules that must always hold
 1. A tunnel's reservation lies between its minimum and its maximum, and is a multiple of its step.
@@ -25,7 +25,7 @@
 - The threshold is a percentage of the current reservation. A difference of exactly the threshold isn't enough, and from a reservation of 0 any rise is.
 - The minimum and maximum needn't be multiples of the step, but some multiple has to lie between them.
 - A new tunnel starts at its `start_kbps`, or without one at its lowest allowed reservation, and that isn't a resize. The size that it started at is no floor, and isn't one of its settings.
-- A `start_kbps` that's below the minimum, above the maximum or off the step gets 400, even if the request would also get 409.
+- A `start_kbps` that's below the minimum, above the maximum or off the step gets 400, even if the request would also get 409. It's never rounded.
 - Intervals are counted from when the tunnel was created. A sample belongs to the interval in which it arrives, by the server's clock, and one that arrives just as an interval ends belongs to the next.
 - If the server's clock is set back, the open interval keeps its samples. It ends when the clock reaches its end again, unless a sample arrives first, and then it ends with that sample's interval.
 - An interval never ends twice. If the clock is set back to before the last one ended, or before the tunnel was created or given its length, the next sample starts a full interval, and later ones follow on from it.

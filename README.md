@@ -126,6 +126,7 @@ Proved, assuming that the store's library works as documented:
   - a link's new capacity is below what's reserved on it.
 - The change that a sample's route saves adds the amount that was posted, to the tunnel that was named, for the router whose key was used.
 - The change that creates a tunnel gives it the name and the `start_kbps` that were sent.
+- A change of settings alters only the tunnel that was named. It gives it the router and the links that were sent, and keeps those that were left out. It keeps the policy if none of it was sent.
 
 Proved for every route and job, and also checked at every save:
 - A new tunnel has no resizes and an overflow count of 0, and its intervals are counted from the time of its save.
@@ -133,6 +134,7 @@ Proved for every route and job, and also checked at every save:
 - Each resize is recorded once, with its own sizes, reason and peak, and the time of its save. There are no other records.
 - Each saved sample is counted by its tunnel and has acted on its reservation. It has the time of its save, and the size that it was compared with.
 - History is never edited or removed.
+- Once a router's name has been saved for its keys' sake, it's never removed.
 - A link's total moves by just as much as its tunnels' reservations, and no rise, new tunnel, new path or new capacity takes it over its capacity. A tunnel is put only on links that exist, and a link is never removed.
 
 Proved of the whole history, starting from an empty store. These aren't checked as the server runs, and don't cover data that an earlier build saved:
@@ -145,7 +147,8 @@ The proofs cover the changes that routes and jobs ask the store to make. They do
 
 Only tested:
 - That a route reports success only once it has made its change, and adds no wrong refusals of its own.
-- That the routes pass on a tunnel's router, policy and links, and a link's name and capacity, as they were sent.
+- That the routes pass on a new tunnel's router, policy and links, and a link's name and capacity, as they were sent.
+- That a change to part of a policy sets the fields that it names and keeps the others, even when changes race.
 - That replies show what was saved, including the reservation that a router is told.
 - That a job acts on each interval when it ends. The running server is compared with a slow model of the spec, over two tunnels, two links, starting sizes, changes of settings and power failures.
 - That intervals end at least a full interval apart, in real time, however the clock is set back.
@@ -154,6 +157,10 @@ Only tested:
 - That races and crashes leave each link's total true, that a refused request changes nothing, and that data from before there were links still opens.
 - That a sample is about as fast among 5,000 tunnels on its links as it is alone.
 - Who may use each route, which router a key belongs to, and that no reply tells a router of another's tunnel.
+- That an admin can remove just the operators and the earlier admins, in older data too.
+- That each new key's router is saved with it, and that the list of routers has just those with a key or a tunnel.
+- That `/healthz` follows a full or failing disk and a replaced data folder, and ignores bad requests.
+- That the steps under Backups work as shown.
 - The pages and their event streams.
 - That an open page keeps up, through failed requests, a connection that dies silently, a hidden tab and a restart. test/live_page.sh runs the page's script against the built server, with a stand-in for the browser. It needs Node.js as `nodejs` or `$NODEJS`, and is skipped without it.
 
