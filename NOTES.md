@@ -34,7 +34,7 @@ None.
 - An interval that ends while the server is down is acted on when it's back, and the resize has that later time.
 - New settings keep the overflow count and the interval's samples so far. If the interval's length changes, it runs for the new length from then, and later intervals follow on from it. So each change of length puts off its end.
 - Tunnels and links can't be deleted or renamed, and history is kept for good.
-- An admin who removes themselves or a later admin gets 403. Starting with an `ADMIN_NAME` that an admin has ever had, or that an operator has now, adds nobody and changes no password.
+- An admin who removes themselves or a later admin gets 403. Starting with an `ADMIN_NAME` that an earlier start was given, or that an operator has now, adds nobody and changes no password.
 - Each new admin's `role` is one higher than any other. Admins whom an older build added all have the role 1, and among them, which is earlier goes by the server's clock at the time.
 - Every operator may manage every tunnel, link and router. A router's keys work until they're revoked, even if the operator who made them is removed, and so whoever kept one can still move reservations.
 - Each of a router's keys has its own idempotency keys, so a sample that's retried with another key counts twice.

@@ -105,9 +105,10 @@ test "an admin can remove just the operators and the earlier admins, however the
           if rng.below(2) == 0 { scenarios.move_clock(-1h) }
           start_with_admin(person.name)
           if not accounts.has(person) and not admin_names.has(person) {
-            admin_names.add(person)
             accounts[person] = new_account(person.name, true, number)
           }
+
+          admin_names.add(person)
         }
         1 => {
           expected = if not caller.is_admin {

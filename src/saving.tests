@@ -7,20 +7,26 @@ import ./helpers { hourly, post_sample, post_tunnel, with_tunnel }
 
 fn health() -> Int { anonymous().get("/healthz").status() }
 
+// Each core reuses its answer for 250 ms, so they may disagree for that long after a change.
+fn await_health(status: Int, time_limit: Duration) {
+  expect becomes_true(time_limit - 250ms, () => health() == status)
+  scenarios.wait(250ms)
+}
+
 test "it gives 503 for as long as the disk is full, and recovers by itself" with scenarios {
   with_tunnel(hourly, (admin, ams1) => {
     expect post_sample(ams1, "ams-fra", 9000).status() == 201 and health() == 200
 
     set_disk_fault(:full)
     expect post_sample(ams1, "ams-fra", 9000).status() == 507
-    expect becomes_true(10s, () => health() == 503)
+    await_health(503, 10s)
     expect consistently(1m, () => health() == 503)
     for path in ["/api/tunnels/ams-fra", "/api/tunnels/ams-fra/samples", "/tunnels/ams-fra"] {
       expect admin.get(path).status() == 200
     }
 
     set_disk_fault(:ok)
-    expect becomes_true(30s, () => health() == 200)
+    await_health(200, 30s)
     expect post_sample(ams1, "ams-fra", 9000).int_at("number") == 2
   })
 }
@@ -71,7 +77,7 @@ test "it follows the disk, through restarts and with or without samples" (seed: 
         expect post_sample(ams1, "ams-fra", 1).status() >= 500
       }
 
-      expect becomes_true(time_limit, () => health() == status)
+      await_health(status, time_limit)
       send_bad_requests(admin, ams1)
       expect consistently(20s, () => health() == status)
       expect admin.get("/api/tunnels/ams-fra/samples").status() == 200

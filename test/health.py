@@ -22,6 +22,7 @@ def await_health(status, seconds):
     while health() != status:
         assert time.monotonic() < deadline, f"/healthz didn't give {status} within {seconds} s"
         time.sleep(0.2)
+    time.sleep(0.3)  # Each core reuses its answer for 250 ms.
 
 
 def limit_files(server, size):
