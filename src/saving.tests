@@ -96,13 +96,17 @@ test "a sample that's refused counts, even if the next trial passes" with scenar
   })
 }
 
-test "a sample that's sent slowly, or twice at once, doesn't affect it" with scenarios {
+test "a sample that's sent slowly doesn't affect it" with scenarios {
   with_tunnel(hourly, (_, ams1) => {
     for time in [29s, 31s, 59s, 90s] {
       _ = post_sample(ams1.with_timeout(2m).with_slow_body(time), "ams-fra", 1)
       expect consistently(1s, () => health() == 200)
     }
+  })
+}
 
+test "samples that race with one idempotency key don't affect it" with scenarios {
+  with_tunnel(hourly, (_, ams1) => {
     twice = ams1.with_header("idempotency-key", "twice")
     _ = simulate(only: [], () => tasks.map_index(3, i => post_sample(twice, "ams-fra", i / 2)))
     expect consistently(1s, () => health() == 200)
