@@ -126,7 +126,7 @@ Proved, assuming that the store's library works as documented:
   - a link's new capacity is below what's reserved on it.
 - The change that a sample's route saves adds the amount that was posted, to the tunnel that was named, for the router whose key was used.
 - The change that creates a tunnel gives it the name and the `start_kbps` that were sent.
-- A change of settings alters only the tunnel that was named. It gives it the router and the links that were sent, and keeps those that were left out. It keeps the policy if none of it was sent.
+- A change of settings alters no tunnel but the one that was named. It gives that one the router and the links that were sent, and keeps those that were left out. It keeps the policy if none of it was sent.
 
 Proved for every route and job, and also checked at every save:
 - A new tunnel has no resizes and an overflow count of 0, and its intervals are counted from the time of its save.
