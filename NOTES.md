@@ -29,6 +29,7 @@ None.
 - Intervals are counted from when the tunnel was created. A sample belongs to the interval in which it arrives, by the server's clock, and one that arrives just as an interval ends belongs to the next.
 - If the server's clock is set back, the open interval keeps its samples. It ends when the clock reaches its end again, unless a sample arrives first, and then it ends with that sample's interval.
 - An interval never ends twice. If the clock is set back to before the last one ended, or before the tunnel was created or given its length, the next sample starts a full interval, and later ones follow on from it.
+- A clock that jumps forward ends the open interval early.
 - An overflow run carries on across an interval's end, unless that resizes the tunnel.
 - A tunnel can't grow if it's at its highest allowed reservation, or if not one step fits on its links. An overflow then records nothing, its count keeps rising, and the next sample above the reservation tries again.
 - An interval that ends while the server is down is acted on when it's back, and the resize has that later time.

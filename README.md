@@ -100,6 +100,12 @@ Last, check the tunnels' settings and the links' capacities.
 
 `/healthz` gives 503 within 10 s of samples becoming impossible to save, as with a full disk or a replaced data folder, and 200 within 30 s of that ending. The log gives the cause. Operators who are logged in can still read meanwhile, so have it ring an alarm, and don't have a proxy or a supervisor take the server away for it.
 
+A threshold of 100% or more never lets a tunnel shrink.
+
+A retry gets its first reply again, with the header `x-already-done`, so the reservation in it may be old.
+
+A router may have 100 working keys.
+
 A `start_kbps` has to be a multiple of the tunnel's step, between its minimum and its maximum. Any other gets 400, with the `field` "start_kbps". If it's left out or null, the tunnel starts at the lowest such size. It isn't a setting, so `PUT` refuses it.
 
 A `PUT` changes only the settings that it names, as in `{"policy": {"threshold_percent": 20}}`. The rest keep the values that they have when it's saved, and the result is accepted or refused as if it had been sent whole. A null or an unknown field gets 400.
