@@ -11,7 +11,7 @@ test "only the admin adds and removes operators, whose routers outlast them" wit
     ann = helpers.log_in("ann")
     expect post_operator(ann, "bo").status() == 403
     expect ann.delete("/api/operators/{ann_id}").status() == 403
-    expect post_tunnel(ann, "ams-fra", "ams1").status() == 201
+    expect post_tunnel(ann, "ams-fra").status() == 201
     ams1 = add_router(ann, "ams1")
 
     expect admin.delete("/api/operators/{ann_id}").status() == 204
@@ -60,7 +60,7 @@ test "an admin who's added at a start can shut out a stolen one" with scenarios 
 
     start_with_admin("boss")
     (boss, boss_id) = (helpers.log_in("boss"), id_of("boss"))
-    expect post_tunnel(boss, "t", "r1").status() == 201
+    expect post_tunnel(boss, "t", router: "r1").status() == 201
     watching = thief.stream("/api/tunnels/t/events")
     expect watching.response.status() == 200
 

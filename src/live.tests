@@ -1,13 +1,13 @@
 import server/scenarios { anonymous, wait }
 import ./helpers {
-  hourly, post_link, post_on_links, post_sample, post_tunnel, put_capacity, put_links, put_settings,
-  usual, with_links, with_tunnel,
+  hourly, post_link, post_sample, post_tunnel, put_capacity, put_settings, usual, with_links,
+  with_tunnel,
 }
 import ./policy { Policy }
 
 test "an open page hears of its own tunnel's samples and resizes" with scenarios {
   with_tunnel(usual, (admin, ams1) => {
-    _ = post_tunnel(admin, "other", "ams1")
+    _ = post_tunnel(admin, "other")
     expect admin.get("/tunnels/ams-fra").body.contains(`src="/live.js"`)
     expect admin.get("/live.js").header("content-type").starts_with("text/javascript")
 
@@ -31,8 +31,8 @@ test "an open page hears of its own tunnel's samples and resizes" with scenarios
 test "open pages hear of what other tunnels and links do to them" with scenarios {
   with_links([("x", 2400), ("y", 2500), ("apart", 9000)], (admin, ams1) => {
     eager = Policy { ..hourly, overflow_samples: 1 }
-    _ = post_on_links(admin, "t", ["x", "y"], eager)
-    for link in ["x", "y", "apart"] { _ = post_on_links(admin, "on-{link}", [link], eager) }
+    _ = post_tunnel(admin, "t", eager, links: ["x", "y"])
+    for link in ["x", "y", "apart"] { _ = post_tunnel(admin, "on-{link}", eager, links: [link]) }
     pages = ["tunnels/t", "links/x"].map(path => admin.stream("/api/{path}/events"))
     for events in pages { expect events.next(1s).header("event") == "changed" }
 
@@ -48,14 +48,17 @@ test "open pages hear of what other tunnels and links do to them" with scenarios
 
     _ = put_capacity(admin, "x", 9000)
     for events in pages { expect events.read_for(1s).size == 1 }
-    _ = put_links(admin, "on-x", [])
+    _ = put_settings(admin, "on-x", links: [])
     for events in pages { expect events.read_for(1s).size == 1 }
   })
 }
 
 test "a later page of a link's tunnels hears of its own rows, and of the total" with scenarios {
   with_links([("core", 51_000)], (admin, ams1) => {
-    for i in 1..=51 { _ = post_on_links(admin, "t{i.zero_pad(2)}", ["core"]) }
+    for i in 1..=51 {
+      _ = post_tunnel(admin, "t{i.zero_pad(2)}", hourly, links: ["core"])
+    }
+
     [query] = each_between(admin.get("/links/core").body, "href='/links/core", "'")
       else panic("it has one more page")
     events = admin.stream("/api/links/core/events{query}")
@@ -66,10 +69,10 @@ test "a later page of a link's tunnels hears of its own rows, and of the total" 
     _ = post_sample(ams1, "t51", 2000)
     expect events.read_for(1s).size == 1
     expect admin.get("/links/core{query}").contains("held by this link")
-    _ = put_links(admin, "t01", [])
+    _ = put_settings(admin, "t01", links: [])
     expect events.read_for(1s).size == 1
 
-    _ = put_links(admin, "t51", [])
+    _ = put_settings(admin, "t51", links: [])
     expect admin.get("/links/core{query}").contains("No more tunnels.")
   })
 }
@@ -114,7 +117,7 @@ test "all that changes on a page is in a section that its script replaces" with 
   with_tunnel(usual, (admin, ams1) => {
     at_first = admin.get("/tunnels/ams-fra").body
     for kbps in [950, 200, 300, 2000] { _ = post_sample(ams1, "ams-fra", kbps) }
-    _ = put_settings(admin, "ams-fra", "ams2", Policy { ..usual, max_kbps: 5000 })
+    _ = put_settings(admin, "ams-fra", Policy { ..usual, max_kbps: 5000 }, router: "ams2")
 
     at_last = admin.get("/tunnels/ams-fra").body
     expect at_last != at_first and frame(at_last) == frame(at_first)
@@ -123,10 +126,10 @@ test "all that changes on a page is in a section that its script replaces" with 
 
 test "so is all that links change on either page" with scenarios {
   with_links([("core", 2000)], (admin, ams1) => {
-    _ = post_on_links(admin, "t", [])
+    _ = post_tunnel(admin, "t", hourly)
     path = each("/tunnels/t", "/links/core")
     at_first = admin.get(path).body
-    _ = put_links(admin, "t", ["core"])
+    _ = put_settings(admin, "t", links: ["core"])
     for _ in 0..4 { _ = post_sample(ams1, "t", 6000) }
 
     at_last = admin.get(path).body

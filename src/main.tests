@@ -4,8 +4,8 @@ import server/access_test { Customer }
 import server/request_search
 import server/scenarios
 import ./helpers {
-  log_in, post_key, post_link, post_operator, post_sample, post_on_links, put_links, put_settings,
-  usual, with_key, with_server,
+  log_in, post_key, post_link, post_operator, post_sample, post_tunnel, put_settings, usual,
+  with_key, with_server,
 }
 import ./policy { Policy }
 
@@ -22,9 +22,9 @@ fn set_up_site(name: Str) -> Customer {
   links: List<Text> = ["{name}-link", "{name}-spare"]
   for link in links { _ = post_link(operator, link, 800) }
   eager = Policy { ..usual, overflow_samples: 1 }
-  _ = post_on_links(operator, "{name}-tunnel", links, eager)
-  _ = put_links(operator, "{name}-tunnel", links.reversed(), eager)
-  _ = put_settings(operator, "{name}-tunnel", "{name}-router", eager)
+  _ = post_tunnel(operator, "{name}-tunnel", eager, links: links)
+  _ = put_settings(operator, "{name}-tunnel", eager, router: "ams1", links: links.reversed())
+  _ = put_settings(operator, "{name}-tunnel", eager, router: "{name}-router")
   for kbps in [950, 200] { _ = post_sample(router, "{name}-tunnel", kbps) }
 
   Customer {

@@ -1,8 +1,8 @@
 import server/scenarios { Reply, anonymous, kill, start, wait }
 import ./policy { Policy }
 import ./helpers {
-  hourly, log_in, post_link, post_on_links, post_sample, post_starting_at, post_tunnel,
-  put_capacity, put_links, usual, with_links, with_server, with_tunnel,
+  hourly, log_in, post_link, post_sample, post_tunnel, put_capacity, put_settings, usual,
+  with_links, with_router, with_server, with_tunnel,
 }
 
 // The address of the page's first link that has this text.
@@ -31,7 +31,7 @@ test "a long list of tunnels comes in pages" with scenarios {
   with_server(() => {
     admin = log_in("admin")
     expect admin.get("/").contains("No tunnels yet.")
-    for i in 1..=51 { _ = post_tunnel(admin, "tunnel-{i.zero_pad(2)}", "ams1") }
+    for i in 1..=51 { _ = post_tunnel(admin, "tunnel-{i.zero_pad(2)}") }
 
     first = admin.get("/")
     expect first.contains("tunnel-50") and not first.contains("tunnel-51")
@@ -124,9 +124,9 @@ test "the pages show a link's figures, a cut, and which link holds a tunnel" wit
   with_links([("core", 10_400), ("wide", 50_000)], (admin, ams1) => {
     links_path = link(admin.get("/"), "Links")
     expect admin.get("/links/core").contains("No tunnels yet.")
-    _ = post_on_links(admin, "b", ["wide", "core"])
-    _ = post_on_links(admin, "a", ["core"])
-    _ = post_on_links(admin, "alone", [])
+    _ = post_tunnel(admin, "b", hourly, links: ["wide", "core"])
+    _ = post_tunnel(admin, "a", hourly, links: ["core"])
+    _ = post_tunnel(admin, "alone", hourly)
     for kbps in [4200, 5100, 4800] { _ = post_sample(ams1, "a", kbps) }
     for _ in 0..7 { _ = post_sample(ams1, "b", 5900) }
 
@@ -145,7 +145,7 @@ test "the pages show a link's figures, a cut, and which link holds a tunnel" wit
     expect figures(admin.get("/tunnels/alone")).ends_with("Links | None")
 
     _ = put_capacity(admin, "core", 12_000)
-    _ = put_links(admin, "a", [])
+    _ = put_settings(admin, "a", links: [])
     expect figures(admin.get("/tunnels/b")).ends_with("Links | wide | core")
     expect table_rows(admin.get("/links/core")) == ["b | 4,500"]
 
@@ -160,7 +160,7 @@ test "the pages show a link's figures, a cut, and which link holds a tunnel" wit
 
 test "the pages show the size that a tunnel starts at, and still do after a crash" with scenarios {
   with_links([("core", 50_000)], (admin, _) => {
-    _ = post_starting_at(admin, "a", "40000", ["core"])
+    _ = post_tunnel(admin, "a", hourly, links: ["core"], start_kbps: 40_000)
     for _ in 0..2 {
       shown = admin.get("/tunnels/a")
       expect figures(shown).starts_with("Reserved | 40,000 kbit/s | Overflow count | 0 of 3")
@@ -176,11 +176,11 @@ test "the pages show the size that a tunnel starts at, and still do after a cras
 }
 
 test "long lists of links, and of a link's tunnels, come in pages by name" with scenarios {
-  with_links([], (admin, _) => {
+  with_router((admin, _) => {
     expect admin.get("/links").contains("No links yet.")
     for i in 1..=51 { _ = post_link(admin, "link-{i.zero_pad(2)}", 99_000) }
     for i in reverse 1..=51 {
-      _ = post_on_links(admin, "tunnel-{i.zero_pad(2)}", ["link-01"])
+      _ = post_tunnel(admin, "tunnel-{i.zero_pad(2)}", hourly, links: ["link-01"])
     }
 
     for (path, noun, last_row) in [

@@ -37,7 +37,7 @@ test "an old session needs the password to make a key" with scenarios {
 test "a router can't act as an operator" with scenarios {
   with_server(() => {
     ams1 = add_router(log_in("admin"), "ams1")
-    expect post_tunnel(ams1, "ams-fra", "ams1").status() == 401
+    expect post_tunnel(ams1, "ams-fra").status() == 401
     expect post_key(ams1, "fra1").status() == 401
   })
 }
@@ -72,9 +72,9 @@ test "a router can't tell that another's tunnel exists" with scenarios {
   two_worlds.run(with_server, except: ["POST /login", "POST /api/login"], worlds => {
     admin = log_in("admin")
     (ams1, fra1) = (add_router(admin, "ams1"), add_router(admin, "fra1"))
-    _ = post_tunnel(admin, "fra-lon", "fra1")
+    _ = post_tunnel(admin, "fra-lon", router: "fra1")
     _ = worlds.secretly(owner: admin, outsiders: [fra1, anonymous()], () => {
-      created = post_tunnel(admin, "ams-fra", "ams1")
+      created = post_tunnel(admin, "ams-fra")
       for kbps in [950, 200, 300] { expect post_sample(ams1, "ams-fra", kbps).status() == 201 }
       created
     })
@@ -110,7 +110,7 @@ fn revoke_oldest_key(operator: TestClient, router: Str) {
 test "a key can be found, though its maker has gone and its router has no tunnel" with scenarios {
   with_server(() => {
     admin = log_in("admin")
-    _ = post_tunnel(admin, "t", "r1")
+    _ = post_tunnel(admin, "t", router: "r1")
     _ = post_key(admin, "ams1")
     ams1 = add_router(admin, "ams1")
     ann_id = post_operator(admin, "ann").text_at("id")
@@ -130,7 +130,7 @@ test "a key can be found, though its maker has gone and its router has no tunnel
     for outsider in [anonymous(), ams1] { expect outsider.get("/api/routers").status() == 401 }
 
     for router in ["fra2", "ams1"] { revoke_oldest_key(admin, router) }
-    _ = put_settings(admin, "t", "r2", usual)
+    _ = put_settings(admin, "t", usual, router: "r2")
     expect routers_in(admin.get("/api/routers")) == [("ams1", 1), ("r2", 0)]
   })
 }
@@ -138,7 +138,7 @@ test "a key can be found, though its maker has gone and its router has no tunnel
 test "the routers take a limit and a cursor as the tunnels do" with scenarios {
   with_server(() => {
     admin = log_in("admin")
-    for name in ["a", "b"] { _ = post_tunnel(admin, name, name) }
+    for name in ["a", "b"] { _ = post_tunnel(admin, name, router: name) }
     for list in ["/api/tunnels", "/api/routers"] {
       for limit in [0, 1001] { expect admin.get("{list}?limit={limit}").status() == 400 }
       expect admin.get("{list}?limit=2").json_at("next") == "null"
@@ -184,8 +184,8 @@ test "the list has just the routers with a key or a tunnel, and leads to every k
         }
         5 | 6 => {
           tunnel = "t{rng.below(3)}"
-          if post_tunnel(admin, tunnel, router).status() == 409 {
-            expect put_settings(admin, tunnel, router, usual).status() == 200
+          if post_tunnel(admin, tunnel, router: router).status() == 409 {
+            expect put_settings(admin, tunnel, usual, router: router).status() == 200
           }
 
           router_of[tunnel] = router

@@ -36,7 +36,7 @@ test "a request that's refused for its own fault doesn't affect it" with scenari
     expect post_sample(ams1, "ams-fra", -1).status() == 400
     expect post_sample(anonymous(), "ams-fra", 1).status() == 401
     expect post_sample(ams1, "unknown", 1).status() == 404
-    expect post_tunnel(admin, "ams-fra", "ams1").status() == 409
+    expect post_tunnel(admin, "ams-fra").status() == 409
     expect consistently(30s, () => health() == 200)
   })
 }
@@ -50,7 +50,7 @@ fn send_bad_requests(admin: TestClient, ams1: TestClient) {
     post_sample(admin, "ams-fra", 1),
     post_sample(once, "ams-fra", 2),
     ams1.post("/api/tunnels/ams-fra/samples", " ".repeat(70_000)),
-    post_tunnel(admin, "ams-fra", "ams1"),
+    post_tunnel(admin, "ams-fra"),
   ] {
     expect reply.status() >= 400
   }

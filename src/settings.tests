@@ -3,13 +3,13 @@ import json
 import random
 import tasks
 import server/scenarios { TestClient }
-import ./helpers { add_router, hourly, post_sample, post_starting_at, with_links }
+import ./helpers { add_router, hourly, post_sample, post_tunnel, with_links }
 import ./policy { Policy }
 
 // Runs a scene whose tunnel "t" has 40,000 on the link "core". It's passed the admin.
 fn with_started_tunnel(scene: fn(TestClient)) {
   with_links([("core", 100_000)], (admin, _) => {
-    expect post_starting_at(admin, "t", "40000", ["core"]).status() == 201
+    expect post_tunnel(admin, "t", hourly, links: ["core"], start_kbps: 40_000).status() == 201
     scene(admin)
   })
 }
@@ -101,7 +101,10 @@ const paths = [`[]`, `["core"]`, `["spare","core"]`, `["tiny"]`, `["unknown"]`]
 test "any change ends just as if the settings that it leaves out had been sent too" (seed: u64)
     with scenarios {
   with_links([("core", 100_000), ("spare", 100_000), ("tiny", 1)], (admin, _) => {
-    for name in ["t", "twin"] { _ = post_starting_at(admin, name, "40000", ["core"]) }
+    for name in ["t", "twin"] {
+      _ = post_tunnel(admin, name, hourly, links: ["core"], start_kbps: 40_000)
+    }
+
     var rng = random.new(seed)
     for _ in 0..25 {
       was = admin.get("/api/tunnels/twin")

@@ -3,8 +3,7 @@ import json
 import tasks
 import server/scenarios { Reply, TestClient, kill, start, wait }
 import ./helpers {
-  hourly, post_link, post_on_links, post_sample, post_tunnel, put_capacity, put_links, put_settings,
-  with_links,
+  hourly, post_link, post_sample, post_tunnel, put_capacity, put_settings, with_links,
 }
 import ./policy { Policy }
 
@@ -39,7 +38,10 @@ fn would_overfill(reply: Reply, link: Str) -> Bool {
 
 test "two tunnels fill a link, one is held until it's raised, and the other moves" with scenarios {
   with_links([("core", 10_000)], (admin, ams1) => {
-    for name in ["a", "b"] { expect post_on_links(admin, name, ["core"]).status() == 201 }
+    for name in ["a", "b"] {
+      expect post_tunnel(admin, name, hourly, links: ["core"]).status() == 201
+    }
+
     expect figures(admin, "core") == (2000, 8000)
     for kbps in [4200, 5100, 4800] { _ = post_sample(ams1, "a", kbps) }
     expect resizes(admin, "a") == ["overflow to 5500 of 5500, by null"]
@@ -60,35 +62,33 @@ test "two tunnels fill a link, one is held until it's raised, and the other move
     expect resizes(admin, "b") == [cut, "overflow to 6000 of 6000, by null"]
 
     expect figures(admin, "core") == (11_500, 500)
-    expect would_overfill(post_on_links(admin, "c", ["core"]), "core")
+    expect would_overfill(post_tunnel(admin, "c", hourly, links: ["core"]), "core")
     expect admin.get("/api/tunnels/c").status() == 404
-    expect post_on_links(admin, "c", ["core"], Policy { ..hourly, min_kbps: 500 }).status() == 201
+    smaller = Policy { ..hourly, min_kbps: 500 }
+    expect post_tunnel(admin, "c", smaller, links: ["core"]).status() == 201
     expect would_overfill(put_capacity(admin, "core", 11_999), "core")
     expect put_capacity(admin, "core", 12_000).status() == 200
 
     _ = post_link(admin, "spare", 5499)
     (before, calmer) =
       (admin.get("/api/tunnels/a").body, Policy { ..hourly, threshold_percent: 20 })
-    expect would_overfill(put_links(admin, "a", ["spare"], calmer), "spare")
+    expect would_overfill(put_settings(admin, "a", calmer, links: ["spare"]), "spare")
     expect admin.get("/api/tunnels/a").body == before and figures(admin, "core") == (12_000, 0)
     _ = put_capacity(admin, "spare", 5500)
-    expect put_links(admin, "a", ["spare"], calmer).int_at("policy.threshold_percent") == 20
+    moved = put_settings(admin, "a", calmer, links: ["spare"])
+    expect moved.int_at("policy.threshold_percent") == 20
     expect figures(admin, "spare") == (5500, 0) and figures(admin, "core") == (6500, 5500)
     expect resizes(admin, "a").size == 1
-    expect put_settings(admin, "a", "ams1", hourly).json_at("links") == `["spare"]`
-    expect put_links(admin, "a", []).json_at("links") == "[]"
+    expect put_settings(admin, "a", hourly, router: "ams1").json_at("links") == `["spare"]`
+    expect put_settings(admin, "a", links: []).json_at("links") == "[]"
     expect figures(admin, "spare") == (0, 5500)
   })
 }
 
 test "an interval's rise has to be past the threshold once it's cut" with scenarios {
   with_links([("core", 11_000)], (admin, ams1) => {
-    _ = post_on_links(admin, "t", ["core"], Policy {
-      ..hourly,
-      min_kbps: 10_000,
-      interval_seconds: 2,
-    })
-
+    brief = Policy { ..hourly, min_kbps: 10_000, interval_seconds: 2 }
+    _ = post_tunnel(admin, "t", brief, links: ["core"])
     _ = post_sample(ams1, "t", 20_000)
     wait(3s)
     expect resizes(admin, "t").is_empty()
@@ -107,7 +107,7 @@ test "an interval's rise has to be past the threshold once it's cut" with scenar
 test "a cut names the link that has the least free, or the first on a tie" with scenarios {
   (x_kbps, tightest) = each((3400, "y"), (3200, "x"))
   with_links([("x", x_kbps), ("y", 3200)], (admin, ams1) => {
-    _ = post_on_links(admin, "t", ["x", "y"], eager)
+    _ = post_tunnel(admin, "t", eager, links: ["x", "y"])
     _ = post_sample(ams1, "t", 9000)
     expect resizes(admin, "t") == ["overflow to 3000 of 9000, by \"{tightest}\""]
     expect figures(admin, "x").0 == 3000 and figures(admin, "y").0 == 3000
@@ -115,14 +115,14 @@ test "a cut names the link that has the least free, or the first on a tie" with 
     // It needs no more room to have the same links in another order.
     _ = post_sample(ams1, "t", 9000)
     expect standing(admin, "t") == (3000, 1, "\"{tightest}\"")
-    expect put_links(admin, "t", ["y", "x"], eager).text_at("held_by") == "y"
+    expect put_settings(admin, "t", links: ["y", "x"]).text_at("held_by") == "y"
     expect figures(admin, "x").0 == 3000 and figures(admin, "y").0 == 3000
   })
 }
 
 test "a tunnel that reaches its maximum is neither cut nor held" with scenarios {
   with_links([("x", 3400), ("y", 3200)], (admin, ams1) => {
-    _ = post_on_links(admin, "t", ["x", "y"], Policy { ..eager, max_kbps: 3000 })
+    _ = post_tunnel(admin, "t", Policy { ..eager, max_kbps: 3000 }, links: ["x", "y"])
     for _ in 0..2 { _ = post_sample(ams1, "t", 9000) }
     expect resizes(admin, "t") == ["overflow to 3000 of 3000, by null"]
     expect standing(admin, "t") == (3000, 1, "null")
@@ -131,8 +131,9 @@ test "a tunnel that reaches its maximum is neither cut nor held" with scenarios 
 
 test "settings that are refused for their policy move nothing" with scenarios {
   with_links([("x", 5000), ("y", 5000)], (admin, _) => {
-    _ = post_on_links(admin, "t", ["x"])
-    expect put_links(admin, "t", ["y"], Policy { ..hourly, min_kbps: 2000 }).status() == 409
+    _ = post_tunnel(admin, "t", hourly, links: ["x"])
+    larger = Policy { ..hourly, min_kbps: 2000 }
+    expect put_settings(admin, "t", larger, links: ["y"]).status() == 409
     expect figures(admin, "x").0 == 1000 and figures(admin, "y").0 == 0
   })
 }
@@ -141,7 +142,7 @@ test "a path is up to 16 different links that exist" with scenarios {
   with_links([("full", 0)], (admin, _) => {
     names = List.filled_by<Text>(17, i => "link-{17 - i}")
     for name in names { _ = post_link(admin, name, 1000) }
-    expect post_tunnel(admin, "t", "ams1").json_at("links") == "[]"
+    expect post_tunnel(admin, "t").json_at("links") == "[]"
 
     bad_paths: List<List<Text>> = [
       ["unknown"],
@@ -151,8 +152,11 @@ test "a path is up to 16 different links that exist" with scenarios {
       names,
     ]
     for path in bad_paths {
-      for name in ["new", "t"] { expect post_on_links(admin, name, path).status() == 400 }
-      expect put_links(admin, "t", path).status() == 400
+      for name in ["new", "t"] {
+        expect post_tunnel(admin, name, hourly, links: path).status() == 400
+      }
+
+      expect put_settings(admin, "t", hourly, links: path).status() == 400
     }
 
     for not_a_path in ["null", `"link-1"`, "[1]"] {
@@ -162,7 +166,8 @@ test "a path is up to 16 different links that exist" with scenarios {
     }
 
     longest = copy names[..16]
-    expect post_on_links(admin, "new", longest).json_at("links") == json.encode(longest)
+    expect post_tunnel(admin, "new", hourly, links: longest).json_at("links")
+      == json.encode(longest)
   })
 }
 
@@ -170,7 +175,7 @@ test "a path is up to 16 different links that exist" with scenarios {
 fn add_tunnels(operator: TestClient, count: Size, links: List<Text>, policy: Policy) -> List<Text> {
   names = List.filled_by<Text>(count, i => "t{i}")
   for name in names {
-    expect post_on_links(operator, name, links, policy).status() == 201
+    expect post_tunnel(operator, name, policy, links: links).status() == 201
   }
 
   names
@@ -209,8 +214,8 @@ test "intervals that end together share out the room that's left" with scenarios
 fn contend(operator: TestClient, router: TestClient, contender: Int) -> Reply {
   match contender {
     0 => post_sample(router, "t0", 2000)
-    1 => post_on_links(operator, "new", ["core"])
-    2 => put_links(operator, "mover", ["core"])
+    1 => post_tunnel(operator, "new", hourly, links: ["core"])
+    2 => put_settings(operator, "mover", links: ["core"])
     else => put_capacity(operator, "core", 2000)
   }
 }
@@ -219,7 +224,7 @@ test "whatever fails as samples and operators race for a link, its total is true
   set_time_limit(5m)
   with_links([("core", 2500), ("spare", 9000)], (admin, ams1) => {
     _ = add_tunnels(admin, 1, ["spare", "core"], eager)
-    _ = post_on_links(admin, "mover", ["spare"])
+    _ = post_tunnel(admin, "mover", hourly, links: ["spare"])
     _ = simulate(() => tasks.map_index(4, i => contend(admin, ams1, i)))
 
     tunnels = json.decode<List<Crossing>>(admin.get("/api/tunnels").json_at("items"))

@@ -6,30 +6,28 @@ import ./helpers {
 test "a new tunnel has its lowest reservation, and keeps its name after a crash" with scenarios {
   with_server(() => {
     admin = log_in("admin")
-    created = post_tunnel(admin, "ams-fra", "ams1", Policy { ..usual, min_kbps: 250 })
+    created = post_tunnel(admin, "ams-fra", Policy { ..usual, min_kbps: 250 })
     expect created.status() == 201 and created.int_at("reserved_kbps") == 300
 
     kill()
     start([])
-    expect post_tunnel(admin, "ams-fra", "ams2").status() == 409
+    expect post_tunnel(admin, "ams-fra", router: "ams2").status() == 409
   })
 }
 
 test "a stranger can't create a tunnel" with scenarios {
-  with_server(() => {
-    expect post_tunnel(anonymous(), "ams-fra", "ams1").status() == 401
-  })
+  with_server(() => { expect post_tunnel(anonymous(), "ams-fra").status() == 401 })
 }
 
 test "a name has to fit in a path" with scenarios {
   with_server(() => {
     admin = log_in("admin")
     for name in ["", "..", "a/b", "a b", "<b>", "é", "a".repeat(65)] {
-      expect post_tunnel(admin, name, "ams1").status() == 400
-      expect post_tunnel(admin, "ams-fra", name).status() == 400
+      expect post_tunnel(admin, name).status() == 400
+      expect post_tunnel(admin, "ams-fra", router: name).status() == 400
     }
 
-    expect post_tunnel(admin, "a".repeat(64), "Core_1.ams").status() == 201
+    expect post_tunnel(admin, "a".repeat(64), router: "Core_1.ams").status() == 201
   })
 }
 
@@ -80,7 +78,7 @@ test "a resize is listed with its values, its time and its reason" with scenario
 
 test "pages of history have one tunnel's rows, and don't shift as more arrive" with scenarios {
   with_tunnel(usual, (admin, ams1) => {
-    _ = post_tunnel(admin, "ams-fra2", "ams1")
+    _ = post_tunnel(admin, "ams-fra2")
     for kbps in 1..=3 {
       _ = post_sample(ams1, "ams-fra", kbps)
       _ = post_sample(ams1, "ams-fra2", 500)
@@ -109,19 +107,19 @@ test "new settings never move the reservation" with scenarios {
       Policy { ..usual, min_kbps: 1001 },
       Policy { ..usual, step_kbps: 300 },
     ] {
-      expect put_settings(admin, "ams-fra", "ams1", policy).status() == 409
+      expect put_settings(admin, "ams-fra", policy, router: "ams1").status() == 409
     }
 
     roomier = Policy { ..usual, overflow_samples: 1 }
-    expect put_settings(admin, "ams-fra", "ams1", roomier).int_at("reserved_kbps") == 1000
+    expect put_settings(admin, "ams-fra", roomier, router: "ams1").int_at("reserved_kbps") == 1000
     expect post_sample(ams1, "ams-fra", 5000).int_at("reserved_kbps") == 5000
-    expect put_settings(admin, "unknown", "ams1", usual).status() == 404
+    expect put_settings(admin, "unknown", usual, router: "ams1").status() == 404
   })
 }
 
 test "a tunnel can move to another router" with scenarios {
   with_tunnel(usual, (admin, ams1) => {
-    expect put_settings(admin, "ams-fra", "ams2", usual).text_at("router") == "ams2"
+    expect put_settings(admin, "ams-fra", usual, router: "ams2").text_at("router") == "ams2"
     expect post_sample(ams1, "ams-fra", 1).status() == 404
     expect post_sample(add_router(admin, "ams2"), "ams-fra", 1).status() == 201
   })
