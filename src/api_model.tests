@@ -2,10 +2,12 @@
 // intervals, and restarts.
 import json { Json }
 import server/scenarios { TestClient, checkpoint, power_loss, start, wait }
-import ./helpers { add_router, log_in, post_link, post_sample, put_capacity, with_server }
+import ./helpers {
+  add_router, listed_resizes, log_in, post_link, post_sample, put_capacity, with_server,
+}
 import ./model { Network, RouterName, TunnelName, busy_events }
 import ./policy { Policy }
-import ./reservation { Cut, Reason, Resize }
+import ./reservation { Resize }
 import ./state { Sample }
 
 // All of a scene's requests together take less than this, so a time tells which tick it's in.
@@ -22,33 +24,13 @@ data Shown is Json {
 
 data ListedSample is Json { number: Int, at: Moment, kbps: Int, reserved_kbps: Int }
 
-data ListedResize is Json {
-  number: Int,
-  at: Moment,
-  old_kbps: Int,
-  new_kbps: Int,
-  reason: Reason,
-  peak_kbps: Int,
-  wanted_kbps: Int,
-  limited_by: Text?,
-}
-
 fn clock() -> Moment { Moment.from_ms(checkpoint().at) }
 
-// The tunnel's resizes, oldest first, each with the time when its tick began.
-fn listed_resizes(operator: TestClient, name: Str, began: Moment) -> List<Resize> {
-  listed = operator.get("/api/tunnels/{name}/resizes").json_at("items")
-  var resizes = List<Resize>()
-  for item in json.decode<List<ListedResize>>(listed).reversed() {
-    ListedResize { number, at, old_kbps, new_kbps, reason, peak_kbps, wanted_kbps, limited_by } =
-      item
-    expect number == resizes.size + 1 and (limited_by is none) == (wanted_kbps == new_kbps)
-    cut = limited_by.map(link => Cut { wanted_kbps, link })
-    tick_began = began + (at - began).round_down(tick)
-    resizes.push(Resize { at: tick_began, old_kbps, new_kbps, reason, peak_kbps, cut })
-  }
+fn start_of_tick(at: Moment, began: Moment) -> Moment { began + (at - began).round_down(tick) }
 
-  resizes
+// The tunnel's resizes, each with the time when its tick began, as the model has them.
+fn resizes_by_tick(operator: TestClient, name: Str, began: Moment) -> List<Resize> {
+  listed_resizes(operator, name).map(it => Resize { ..it, at: start_of_tick(it.at, began) })
 }
 
 fn expect_match(operator: TestClient, network: Network, began: Moment) {
@@ -66,11 +48,11 @@ fn expect_match(operator: TestClient, network: Network, began: Moment) {
     samples = json.decode<List<ListedSample>>(operator.get("{path}/samples").json_at("items"))
     expect samples.size == model.samples.size
     for i, ListedSample { number, at, kbps, reserved_kbps } in samples.reversed() {
-      sample = Sample { at: began + (at - began).round_down(tick), kbps, reserved_kbps }
+      sample = Sample { at: start_of_tick(at, began), kbps, reserved_kbps }
       expect number == i + 1 and sample == model.samples[i]
     }
 
-    expect listed_resizes(operator, name, began) == model.resizes
+    expect resizes_by_tick(operator, name, began) == model.resizes
   }
 
   for name, capacity in network.capacities {
@@ -86,7 +68,7 @@ fn follow_job(operator: TestClient, edit network: Network, now: Moment, began: M
   for tunnel in TunnelName.all { network.notice(tunnel.name, now) }
   for tunnel in TunnelName.all.reversed() { other.notice(tunnel.name, now) }
   if other == network { return }
-  if other.tunnels.all((name, model) => listed_resizes(operator, name, began) == model.resizes) {
+  if other.tunnels.all((name, model) => resizes_by_tick(operator, name, began) == model.resizes) {
     network = other
   }
 }

@@ -1,8 +1,9 @@
 // What the tests share.
-import json
+import json { Json }
 import server/scenarios { Reply, TestClient, anonymous, as_user }
 import ./main
 import ./policy { Policy }
+import ./reservation { Cut, Reason, Resize }
 
 // Small sizes, and an interval that a test can wait for.
 pub const usual = Policy {
@@ -119,4 +120,47 @@ pub fn put_settings(
 
 pub fn post_sample(router: TestClient, tunnel: Str, kbps: Int) -> Reply {
   router.post("/api/tunnels/{tunnel}/samples", json.object().put("kbps", kbps).finish())
+}
+
+// A tunnel's reservation, its overflow count and the link that holds it.
+pub fn standing(operator: TestClient, tunnel: Str) -> (Int, Int, Text?) {
+  shown = operator.get("/api/tunnels/{tunnel}")
+  held_by = json.decode<Text?>(shown.json_at("held_by"))
+  (shown.int_at("reserved_kbps"), shown.int_at("overflow_count"), held_by)
+}
+
+data ListedResize is Json {
+  number: Int,
+  at: Moment,
+  old_kbps: Int,
+  new_kbps: Int,
+  reason: Reason,
+  peak_kbps: Int,
+  wanted_kbps: Int,
+  limited_by: Text?,
+}
+
+// A tunnel's resizes, oldest first. They have to be numbered from 1, and to name a link just when
+// they were cut.
+pub fn listed_resizes(operator: TestClient, tunnel: Str) -> List<Resize> {
+  listed = operator.get("/api/tunnels/{tunnel}/resizes").json_at("items")
+  var oldest_first = List<Resize>()
+  for item in json.decode<List<ListedResize>>(listed).reversed() {
+    ListedResize { number, at, old_kbps, new_kbps, reason, peak_kbps, wanted_kbps, limited_by } =
+      item
+    expect number == oldest_first.size + 1 and (limited_by is none) == (wanted_kbps == new_kbps)
+    cut = limited_by.map(link => Cut { wanted_kbps, link })
+    oldest_first.push(Resize { at, old_kbps, new_kbps, reason, peak_kbps, cut })
+  }
+
+  oldest_first
+}
+
+// The same in words, as in "100 to 500: threshold" or "1000 to 4500: overflow, cut from 6000 by x".
+pub fn resizes(operator: TestClient, tunnel: Str) -> List<Text> {
+  listed_resizes(operator, tunnel).map<Text>(resize => {
+    words = "{resize.old_kbps} to {resize.new_kbps}: {resize.reason.name}"
+    cut = resize.cut else return words
+    "{words}, cut from {cut.wanted_kbps} by {cut.link}"
+  })
 }

@@ -1,32 +1,20 @@
 import tasks
 import server/scenarios { Reply, TestClient, kill, start, wait }
-import ./helpers { post_sample, usual, with_tunnel }
+import ./helpers { post_sample, resizes, usual, with_tunnel }
 import ./policy { Policy }
-
-// Each of the tunnel's resizes, oldest first, as in "100 to 500: threshold".
-fn resizes(operator: TestClient) -> List<Text> {
-  listed = operator.get("/api/tunnels/ams-fra/resizes")
-  List
-    .filled_by(Size(listed.int_at("items.size")), i => {
-      (old_kbps, new_kbps) =
-        (listed.int_at("items.{i}.old_kbps"), listed.int_at("items.{i}.new_kbps"))
-      "{old_kbps} to {new_kbps}: {listed.text_at("items.{i}.reason")}"
-    })
-    .reversed()
-}
 
 test "intervals end by themselves, and silent ones change nothing" with scenarios {
   with_tunnel(usual, (admin, ams1) => {
     _ = post_sample(ams1, "ams-fra", 450)
     wait(58s)
-    expect resizes(admin).is_empty()
+    expect resizes(admin, "ams-fra").is_empty()
     wait(3s)
-    expect resizes(admin) == ["100 to 500: threshold"]
+    expect resizes(admin, "ams-fra") == ["100 to 500: threshold"]
 
     wait(5m)
     _ = post_sample(ams1, "ams-fra", 150)
     wait(1m)
-    expect resizes(admin) == ["100 to 500: threshold", "500 to 200: threshold"]
+    expect resizes(admin, "ams-fra") == ["100 to 500: threshold", "500 to 200: threshold"]
   })
 }
 
@@ -38,7 +26,7 @@ test "an interval that ends while the server is down is acted on once" with scen
       wait(5m)
       start([])
       wait(2s)
-      expect resizes(admin) == ["100 to 500: threshold"]
+      expect resizes(admin, "ams-fra") == ["100 to 500: threshold"]
     }
   })
 }
@@ -52,7 +40,7 @@ test "a clock that's set back doesn't end an interval twice" with scenarios {
     wait(80s)
     _ = post_sample(ams1, "ams-fra", 8950)
     wait(10m)
-    expect resizes(admin) == ["100 to 9000: threshold"]
+    expect resizes(admin, "ams-fra") == ["100 to 9000: threshold"]
   })
 }
 
@@ -66,7 +54,7 @@ test "samples that race each other and an interval's end make one resize" with s
     scenarios.move_clock(2s)
     replies = simulate(only: [], () => tasks.map_index(3, i => post_once(ams1, i, 450)))
     expect replies.map(reply => reply.int_at("number")).sorted() == [2, 3, 4]
-    expect resizes(admin) == ["100 to 500: threshold"]
+    expect resizes(admin, "ams-fra") == ["100 to 500: threshold"]
   })
 }
 
@@ -79,7 +67,7 @@ test "whatever fails, retried samples count once and make one resize" with scena
 
     for i in 0..3 { expect post_once(ams1, i, 450).status() == 201 }
     expect admin.get("/api/tunnels/ams-fra/samples").int_at("items.size") == 3
-    expect resizes(admin) == ["100 to 500: overflow"]
+    expect resizes(admin, "ams-fra") == ["100 to 500: overflow"]
   })
 }
 
@@ -88,7 +76,7 @@ test "whatever fails as an interval ends, it makes one resize" with scenarios {
   with_tunnel(Policy { ..usual, interval_seconds: 2 }, (admin, ams1) => {
     _ = post_sample(ams1, "ams-fra", 450)
     simulate(() => wait(3s))
-    expect scenarios.becomes_true(2m, () => not resizes(admin).is_empty())
-    expect resizes(admin) == ["100 to 500: threshold"]
+    expect scenarios.becomes_true(2m, () => not resizes(admin, "ams-fra").is_empty())
+    expect resizes(admin, "ams-fra") == ["100 to 500: threshold"]
   })
 }

@@ -3,7 +3,8 @@ import json
 import tasks
 import server/scenarios { Reply, TestClient, kill, start, wait }
 import ./helpers {
-  hourly, post_link, post_sample, post_tunnel, put_capacity, put_settings, with_links,
+  hourly, post_link, post_sample, post_tunnel, put_capacity, put_settings, resizes, standing,
+  with_links,
 }
 import ./policy { Policy }
 
@@ -13,23 +14,6 @@ const eager = Policy { ..hourly, overflow_samples: 1 }
 fn figures(operator: TestClient, link: Str) -> (Int, Int) {
   shown = operator.get("/api/links/{link}")
   (shown.int_at("reserved_kbps"), shown.int_at("free_kbps"))
-}
-
-// A tunnel's reservation, its overflow count and the JSON of its `held_by`.
-fn standing(operator: TestClient, tunnel: Str) -> (Int, Int, Text) {
-  shown = operator.get("/api/tunnels/{tunnel}")
-  (shown.int_at("reserved_kbps"), shown.int_at("overflow_count"), shown.json_at("held_by"))
-}
-
-// Each of a tunnel's resizes, oldest first, as in `overflow to 4500 of 6000, by "core"`.
-fn resizes(operator: TestClient, tunnel: Str) -> List<Text> {
-  listed = operator.get("/api/tunnels/{tunnel}/resizes")
-  newest_first = List.filled_by<Text>(Size(listed.int_at("items.size")), i => {
-    sizes = "{listed.int_at("items.{i}.new_kbps")} of {listed.int_at("items.{i}.wanted_kbps")}"
-    "{listed.text_at("items.{i}.reason")} to {sizes}, by {listed.json_at("items.{i}.limited_by")}"
-  })
-
-  newest_first.reversed()
 }
 
 fn would_overfill(reply: Reply, link: Str) -> Bool {
@@ -44,22 +28,22 @@ test "two tunnels fill a link, one is held until it's raised, and the other move
 
     expect figures(admin, "core") == (2000, 8000)
     for kbps in [4200, 5100, 4800] { _ = post_sample(ams1, "a", kbps) }
-    expect resizes(admin, "a") == ["overflow to 5500 of 5500, by null"]
+    expect resizes(admin, "a") == ["1000 to 5500: overflow"]
     for _ in 0..3 { _ = post_sample(ams1, "b", 6000) }
-    cut = `overflow to 4500 of 6000, by "core"`
-    expect resizes(admin, "b") == [cut] and standing(admin, "b") == (4500, 0, "null")
+    cut = "1000 to 4500: overflow, cut from 6000 by core"
+    expect resizes(admin, "b") == [cut] and standing(admin, "b") == (4500, 0, none)
     expect figures(admin, "core") == (10_000, 0)
 
     for _ in 0..4 { _ = post_sample(ams1, "b", 6000) }
-    expect resizes(admin, "b") == [cut] and standing(admin, "b") == (4500, 4, `"core"`)
+    expect resizes(admin, "b") == [cut] and standing(admin, "b") == (4500, 4, "core")
     expect admin.get("/api/tunnels").text_at("items.1.held_by") == "core"
     _ = put_capacity(admin, "core", 10_400)
     expect post_sample(ams1, "b", 6000).body == `{"number":8,"reserved_kbps":4500}`
-    expect standing(admin, "b") == (4500, 5, `"core"`)
+    expect standing(admin, "b") == (4500, 5, "core")
     _ = put_capacity(admin, "core", 12_000)
-    expect standing(admin, "b") == (4500, 5, "null")
+    expect standing(admin, "b") == (4500, 5, none)
     _ = post_sample(ams1, "b", 6000)
-    expect resizes(admin, "b") == [cut, "overflow to 6000 of 6000, by null"]
+    expect resizes(admin, "b") == [cut, "4500 to 6000: overflow"]
 
     expect figures(admin, "core") == (11_500, 500)
     expect would_overfill(post_tunnel(admin, "c", hourly, links: ["core"]), "core")
@@ -96,7 +80,7 @@ test "an interval's rise has to be past the threshold once it's cut" with scenar
     _ = put_capacity(admin, "core", 11_500)
     _ = post_sample(ams1, "t", 20_000)
     wait(3s)
-    expect resizes(admin, "t") == [`threshold to 11500 of 20000, by "core"`]
+    expect resizes(admin, "t") == ["10000 to 11500: threshold, cut from 20000 by core"]
 
     _ = post_sample(ams1, "t", 0)
     wait(3s)
@@ -109,12 +93,12 @@ test "a cut names the link that has the least free, or the first on a tie" with 
   with_links([("x", x_kbps), ("y", 3200)], (admin, ams1) => {
     _ = post_tunnel(admin, "t", eager, links: ["x", "y"])
     _ = post_sample(ams1, "t", 9000)
-    expect resizes(admin, "t") == ["overflow to 3000 of 9000, by \"{tightest}\""]
+    expect resizes(admin, "t") == ["1000 to 3000: overflow, cut from 9000 by {tightest}"]
     expect figures(admin, "x").0 == 3000 and figures(admin, "y").0 == 3000
 
     // It needs no more room to have the same links in another order.
     _ = post_sample(ams1, "t", 9000)
-    expect standing(admin, "t") == (3000, 1, "\"{tightest}\"")
+    expect standing(admin, "t") == (3000, 1, tightest)
     expect put_settings(admin, "t", links: ["y", "x"]).text_at("held_by") == "y"
     expect figures(admin, "x").0 == 3000 and figures(admin, "y").0 == 3000
   })
@@ -124,8 +108,8 @@ test "a tunnel that reaches its maximum is neither cut nor held" with scenarios 
   with_links([("x", 3400), ("y", 3200)], (admin, ams1) => {
     _ = post_tunnel(admin, "t", Policy { ..eager, max_kbps: 3000 }, links: ["x", "y"])
     for _ in 0..2 { _ = post_sample(ams1, "t", 9000) }
-    expect resizes(admin, "t") == ["overflow to 3000 of 3000, by null"]
-    expect standing(admin, "t") == (3000, 1, "null")
+    expect resizes(admin, "t") == ["1000 to 3000: overflow"]
+    expect standing(admin, "t") == (3000, 1, none)
   })
 }
 
@@ -186,8 +170,8 @@ test "fifty tunnels race for ten tunnels' room, and a crash changes nothing" wit
     names = add_tunnels(admin, 50, ["core"], eager)
     _ = tasks.map(names, name => post_sample(ams1, name, 2000))
     after_race = names.map(name => standing(admin, name))
-    expect after_race.count(it => it == (2000, 0, "null")) == 10
-    expect after_race.count(it => it == (1000, 1, `"core"`)) == 40
+    expect after_race.count(it => it == (2000, 0, none)) == 10
+    expect after_race.count(it => it == (1000, 1, "core")) == 40
     expect figures(admin, "core") == (60_000, 0)
 
     kill()

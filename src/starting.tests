@@ -2,25 +2,10 @@
 import json
 import tasks
 import server/scenarios { Reply, TestClient, kill, start, wait }
-import ./helpers { hourly, post_sample, post_tunnel, tunnel_body, with_links, with_router }
+import ./helpers {
+  hourly, post_sample, post_tunnel, resizes, standing, tunnel_body, with_links, with_router,
+}
 import ./policy { Policy }
-
-// A tunnel's reservation and its overflow count.
-fn standing(operator: TestClient, tunnel: Str) -> (Int, Int) {
-  shown = operator.get("/api/tunnels/{tunnel}")
-  (shown.int_at("reserved_kbps"), shown.int_at("overflow_count"))
-}
-
-// Each of a tunnel's resizes, oldest first, as in "1: 40000 to 42500, overflow".
-fn resizes(operator: TestClient, tunnel: Str) -> List<Text> {
-  listed = operator.get("/api/tunnels/{tunnel}/resizes")
-  newest_first = List.filled_by<Text>(Size(listed.int_at("items.size")), i => {
-    sizes = "{listed.int_at("items.{i}.old_kbps")} to {listed.int_at("items.{i}.new_kbps")}"
-    "{listed.int_at("items.{i}.number")}: {sizes}, {listed.text_at("items.{i}.reason")}"
-  })
-
-  newest_first.reversed()
-}
 
 // Asks for a tunnel whose `start_kbps` is this JSON, which needn't be a number.
 fn post_raw_start(operator: TestClient, name: Str, start_kbps: Str) -> Reply {
@@ -51,12 +36,12 @@ test "a tunnel keeps the size that it starts at until its first resize" with sce
       newest = admin.get("/api/tunnels/a/samples")
       expect newest.int_at("items.0.kbps") == kbps
       expect newest.int_at("items.0.reserved_kbps") == 40_000
-      expect standing(admin, "a") == (40_000, 0)
+      expect standing(admin, "a") == (40_000, 0, none)
     }
 
     for kbps in [41_000, 42_200, 41_500] { _ = post_sample(ams1, "a", kbps) }
-    first = "1: 40000 to 42500, overflow"
-    expect standing(admin, "a") == (42_500, 0) and resizes(admin, "a") == [first]
+    first = "40000 to 42500: overflow"
+    expect standing(admin, "a") == (42_500, 0, none) and resizes(admin, "a") == [first]
 
     // It can't be started again, whether by its name or by its settings.
     expect post_tunnel(admin, "a", hourly, start_kbps: 60_000).status() == 409
@@ -64,7 +49,7 @@ test "a tunnel keeps the size that it starts at until its first resize" with sce
     settings = json.object().put("router", "ams1").put("policy", calmer).put("start_kbps", 60_000)
     expect admin.put("/api/tunnels/a", settings.finish()).status() == 400
     expect admin.get("/api/tunnels/a").int_at("policy.threshold_percent") == 10
-    expect standing(admin, "a") == (42_500, 0) and resizes(admin, "a") == [first]
+    expect standing(admin, "a") == (42_500, 0, none) and resizes(admin, "a") == [first]
   })
 }
 
@@ -72,15 +57,15 @@ test "the size that a tunnel starts at is no floor" with scenarios {
   with_router((admin, ams1) => {
     _ = post_tunnel(admin, "a", Policy { ..hourly, interval_seconds: 2 }, start_kbps: 40_000)
     wait(5s)
-    expect standing(admin, "a") == (40_000, 0)
+    expect standing(admin, "a") == (40_000, 0, none)
 
     for (kbps, reserved) in [(37_000, 40_000), (20_000, 20_000), (0, 1000)] {
       _ = post_sample(ams1, "a", kbps)
       wait(2s)
-      expect standing(admin, "a") == (reserved, 0)
+      expect standing(admin, "a") == (reserved, 0, none)
     }
 
-    expect resizes(admin, "a") == ["1: 40000 to 20000, threshold", "2: 20000 to 1000, threshold"]
+    expect resizes(admin, "a") == ["40000 to 20000: threshold", "20000 to 1000: threshold"]
   })
 }
 
