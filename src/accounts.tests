@@ -83,6 +83,20 @@ test "an admin who's added at a start can shut out a stolen one" with scenarios 
   })
 }
 
+test "each new admin has the next role, and a name that's been used adds nobody" with scenarios {
+  with_server(() => {
+    _ = post_operator(helpers.log_in("admin"), "ann")
+    for name in ["boss", "boss", "chief"] { start_with_admin(name) }
+
+    listed = helpers.log_in("chief").get("/api/operators")
+    expect listed.int_at("operators.size") == 4
+    for i, (name, role) in [("admin", 1), ("ann", 0), ("boss", 2), ("chief", 3)] {
+      expect listed.text_at("operators.{i}.name") == name
+      expect listed.int_at("operators.{i}.role") == role
+    }
+  })
+}
+
 type Person = admin | ann | bo | cy
 
 // `number` counts the accounts that were made before this one.

@@ -1,3 +1,4 @@
+import json
 import random
 import tasks
 import server/scenarios {
@@ -5,8 +6,8 @@ import server/scenarios {
 }
 import server/two_worlds
 import ./helpers {
-  add_router, log_in, post_key, post_operator, post_sample, post_tunnel, put_settings, usual,
-  with_server, with_tunnel,
+  add_router, hourly, log_in, post_key, post_operator, post_sample, post_tunnel, put_settings,
+  standing, usual, with_server, with_tunnel,
 }
 
 test "a key is shown once, and is listed until it's revoked" with scenarios {
@@ -22,6 +23,27 @@ test "a key is shown once, and is listed until it's revoked" with scenarios {
     expect admin.delete("/api/routers/fra1/keys/{id}").status() == 404
     expect admin.delete("/api/routers/ams1/keys/{id}").status() == 204
     expect admin.get("/api/routers/ams1/keys").int_at("keys.size") == 0
+  })
+}
+
+test "a router may have 100 working keys, which are listed oldest first" with scenarios {
+  with_server(() => {
+    admin = log_in("admin")
+    labels = List.filled_by<Text>(100, i => "k{i}")
+    for label in labels {
+      body = json.object().put("label", label).finish()
+      expect admin.post("/api/routers/r1/keys", body).status() == 201
+    }
+
+    listed = admin.get("/api/routers/r1/keys")
+    expect listed.int_at("keys.size") == 100
+    for i, label in labels { expect listed.text_at("keys.{i}.label") == label }
+
+    refused = post_key(admin, "r1")
+    expect refused.status() == 409 and refused.text_at("error") == "too_many_keys"
+    revoke_oldest_key(admin, "r1")
+    expect post_key(admin, "r1").status() == 201
+    expect admin.get("/api/routers").json_at("items") == `[{"name":"r1","key_count":100}]`
   })
 }
 
@@ -49,6 +71,27 @@ test "a router is told the reservation, and its run outlasts a power failure" wi
     power_loss()
     start([])
     expect post_sample(ams1, "ams-fra", 200).body == `{"number":3,"reserved_kbps":1000}`
+  })
+}
+
+test "a retry gets its first reply again, if it has the same router key" with scenarios {
+  with_tunnel(hourly, (admin, ams1) => {
+    once = ams1.with_header("idempotency-key", "a")
+    first = post_sample(once, "ams-fra", 900)
+    expect first.body == `{"number":1,"reserved_kbps":1000}`
+      and not first.contains("x-already-done")
+    for _ in 0..3 { _ = post_sample(ams1, "ams-fra", 50_000) }
+    expect standing(admin, "ams-fra").0 == 50_000
+
+    retried = post_sample(once, "ams-fra", 900)
+    expect retried.status() == 201 and retried.body == first.body
+    expect retried.header("x-already-done") == "1"
+    reused = post_sample(once, "ams-fra", 901)
+    expect reused.status() == 409 and reused.text_at("error") == "key_reused"
+    expect admin.get("/api/tunnels/ams-fra/samples").int_at("items.size") == 4
+
+    other_key = add_router(admin, "ams1").with_header("idempotency-key", "a")
+    expect post_sample(other_key, "ams-fra", 900).body == `{"number":5,"reserved_kbps":50000}`
   })
 }
 
