@@ -9,6 +9,15 @@ pub type Percent = Int where 0 <= it <= 10_000
 pub type IntervalSeconds = Int where 1 <= it <= 366 * 24 * 60 * 60
 pub type RunLength = Int where 1 <= it <= 1_000_000_000
 
+// Whether some multiple of the step lies between the limits. Every policy needs one.
+fn leaves_a_size(min_kbps: Kbps, max_kbps: Kbps, step_kbps: Step) -> Bool {
+  min_kbps.round_up(step_kbps) <= max_kbps
+}
+
+// What a policy that leaves none is told. A `where` can't name a constant as its message, so the
+// two below spell it out, and refusals.tests checks that they agree.
+pub const no_size_message = "needs a multiple of step_kbps between min_kbps and max_kbps"
+
 pub data Policy is Json {
   min_kbps: Kbps,
   max_kbps: Kbps,
@@ -17,10 +26,12 @@ pub data Policy is Json {
   interval_seconds: IntervalSeconds,
   overflow_samples: RunLength,
 }
-  where min_kbps.round_up(step_kbps) <= max_kbps,
+  where leaves_a_size(min_kbps, max_kbps, step_kbps),
     "needs a multiple of step_kbps between min_kbps and max_kbps"
 
-// The fields to change in a policy. Limits and a step that can't work are refused as they're read.
+// The fields to change in a policy. A change that gives both limits and the step is judged as it's
+// read, just as a new tunnel's `Policy` is, and so gets 400 even if there's no such tunnel. Any
+// other depends on the saved policy, so it's left to `changed_by`.
 pub data PolicyChange {
   min_kbps: Kbps? = none,
   max_kbps: Kbps? = none,
@@ -30,7 +41,7 @@ pub data PolicyChange {
   overflow_samples: RunLength? = none,
 }
   where if (min_kbps, max_kbps, step_kbps) is (some(low), some(high), some(step)) {
-    low.round_up(step) <= high
+    leaves_a_size(low, high, step)
   } else {
     true
   }, "needs a multiple of step_kbps between min_kbps and max_kbps"
@@ -51,7 +62,7 @@ pub fn Policy.changed_by(self, change: PolicyChange) -> Policy? {
   min_kbps = change.min_kbps else @min_kbps
   max_kbps = change.max_kbps else @max_kbps
   step_kbps = change.step_kbps else @step_kbps
-  if min_kbps.round_up(step_kbps) > max_kbps { return none }
+  if not leaves_a_size(min_kbps, max_kbps, step_kbps) { return none }
   Policy {
     min_kbps,
     max_kbps,

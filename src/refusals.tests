@@ -1,4 +1,5 @@
-// Which refusal a request gets, when it has more than one fault.
+// Which refusal a new tunnel or a change of settings gets, even when it has several faults.
+import json
 import server/scenarios { Reply, TestClient }
 import ./helpers { hourly, post_tunnel, with_links }
 
@@ -34,6 +35,22 @@ test "a change of settings is refused for the first of its faults" with scenario
       ("unknown", `{"policy":{"min_kbps":200000,"max_kbps":100000,"step_kbps":500}}`, "400 policy"),
     ] {
       expect refusal(admin.put("/api/tunnels/{tunnel}", body)) == expected
+    }
+  })
+}
+
+test "a policy that leaves no size is refused in the same words, however it's sent" with scenarios {
+  with_full_link(admin => {
+    unfit = json.encode(hourly).replace(`"min_kbps":1000`, `"min_kbps":200000`)
+    new = json.object().put("name", "new").put("router", "ams1").raw("policy", unfit)
+    for refused in [
+      admin.post("/api/tunnels", new.finish()),
+      admin.put("/api/tunnels/t", json.object().raw("policy", unfit).finish()),
+      admin.put("/api/tunnels/t", `{"policy":{"min_kbps":200000}}`),
+    ] {
+      expect refusal(refused) == "400 policy"
+      expect refused.text_at("message")
+        == "policy: needs a multiple of step_kbps between min_kbps and max_kbps"
     }
   })
 }

@@ -4,7 +4,7 @@ part capacity, history_claims
 import error
 import server/saved_state { Tx }
 import server/store
-import ./policy { Kbps, Policy, PolicyChange }
+import ./policy { Kbps, Policy, PolicyChange, no_size_message }
 import ./reservation { Reservation, Resize, Room }
 
 // The name of a tunnel, a router or a link. It can go in a URL's path as it is.
@@ -92,6 +92,7 @@ pub fn State.add_tunnel(
 
   claim @tunnels.differs_only_at(old @tunnels, name)
 
+  // The first check that fails decides the reply, so their order is part of the API.
   @check_links_exist(links)
   if start_kbps is some(kbps) and not policy.allows(kbps) {
     refusal = error.bad_request("must be a multiple of step_kbps between min_kbps and max_kbps")
@@ -116,8 +117,8 @@ pub fn State.change_settings(
   now: Moment,
   links: Path? = none,
 ) {
-  // They're refused only if they don't allow the size that the tunnel has by now, or their links
-  // can't take it.
+  // It's refused only if there's no such tunnel, the new policy leaves no size or doesn't allow the
+  // one that the tunnel has by now, or a link is unknown or can't take that size.
   claim succeeds
     == ((old @tunnels).row(name) is some(was)
       and @tunnels.row(name) is some(tunnel)
@@ -134,13 +135,13 @@ pub fn State.change_settings(
 
   claim @tunnels.differs_only_at(old @tunnels, name)
 
+  // The first check that fails decides the reply, so their order is part of the API. It's the
+  // tunnel, the policy itself, unknown links, full links, and then the current size.
   @end_interval(name, now)
 
   var tunnel = @tunnel(name)
-  policy = tunnel.reservation.policy.changed_by(change) else {
-    refusal = error.bad_request("needs a multiple of step_kbps between min_kbps and max_kbps")
-    fail error.with_field(refusal, "policy")
-  }
+  policy = tunnel.reservation.policy.changed_by(change)
+    else fail error.with_field(error.bad_request(no_size_message), "policy")
 
   if links is some(path) {
     @check_links_exist(path)

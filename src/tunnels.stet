@@ -65,14 +65,14 @@ fn create(caller: SignedIn<Text>, request: Request, new: NewTunnel) -> Response 
 fn show(_: SignedIn<Text>, name: Name) -> TunnelView { view(database.state(), name) }
 
 // What's left out keeps its value. A null is refused, since it could also mean to clear a setting.
-data Settings { router: Name?, policy: PolicyChange = PolicyChange {}, links: Path? }
-Settings is Json { null_is_none = false }
+data SettingsChange { router: Name?, policy: PolicyChange = PolicyChange {}, links: Path? }
+SettingsChange is Json { null_is_none = false }
 
 fn change_settings(
   caller: SignedIn<Text>,
   request: Request,
   name: Name,
-  new: Settings,
+  new: SettingsChange,
 ) -> Response {
   database.write(request, caller, (state, tx) => {
     claim if succeeds { State.change_settings returned _ }
