@@ -110,6 +110,18 @@ fn Tunnel.reserved_on(self, link: Str) -> Kbps {
   if @links.any(name => name == link) { @reservation.kbps } else { 0 }
 }
 
+// Each link's total is the sum of the reservations that cross it, which is within its capacity.
+spec fn State.links_add_up(self) -> Bool {
+  every name: Text {
+    total = @tunnels.sum(tunnel => tunnel.reserved_on(name))
+    if @links.row(name) is some(link) {
+      link.reserved_kbps == total and total <= link.capacity_kbps
+    } else {
+      total == 0
+    }
+  }
+}
+
 spec fn crosses(path: [Name], link: Str) -> Bool {
   any name in path { name == link }
 }

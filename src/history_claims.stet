@@ -2,20 +2,8 @@
 // from SPEC.md, and calls none of the code that decides a resize.
 part of state
 
-spec fn State.is_valid(self) -> Bool { @has_no_gaps() and @resizes_connect() and @runs_are_real() }
-
-pub proof fn new_state_is_valid() { claim State {}.is_valid() and State {}.links_add_up() }
-
-// Each link's total is the sum of the reservations that cross it, which is within its capacity.
-spec fn State.links_add_up(self) -> Bool {
-  every name: Text {
-    total = @tunnels.sum(tunnel => tunnel.reserved_on(name))
-    if @links.row(name) is some(link) {
-      link.reserved_kbps == total and total <= link.capacity_kbps
-    } else {
-      total == 0
-    }
-  }
+spec fn State.history_is_valid(self) -> Bool {
+  @has_no_gaps() and @resizes_connect() and @runs_are_real()
 }
 
 // A tunnel's samples and resizes are numbered from 1 to its counts, and there are no others.

@@ -1,5 +1,5 @@
 // The stored data, the only functions that change it, and the rules for every change.
-part capacity, history_claims
+part capacity, history_claims, key_holders, trials
 
 import error
 import server/saved_state { Tx }
@@ -44,8 +44,6 @@ pub data Sample { at: Moment, kbps: Kbps, reserved_kbps: Kbps }
 
 // Rows by their tunnel's name and a number that counts from 1. They pile up, so they're on disk.
 pub type History<Row: store.DiskRow + Copy + Owned> = store.Table<(Text, Int), Row, store.OnDisk>
-
-data Trial { at: Moment, padding: Text }
 
 pub type State {
   pub readonly tunnels: store.Table<Text, Tunnel, store.InMemory, TunnelIndexes> = store.Table(),
@@ -175,7 +173,7 @@ pub fn State.end_interval(edit self, name: Str, now: Moment) {
 
   var tunnel = @tunnel(name)
   resize = tunnel.reservation.end_interval(now, @tightest(tunnel.links))
-  @save(name, tunnel, resize)
+  @save_tunnel(name, tunnel, resize)
 }
 
 pub fn State.add_sample(edit self, name: Str, router: Str, kbps: Kbps, now: Moment) {
@@ -203,34 +201,13 @@ pub fn State.add_sample(edit self, name: Str, router: Str, kbps: Kbps, now: Mome
   sample = Sample { at: now, kbps, reserved_kbps: tunnel.reservation.kbps }
   @samples.insert((name, tunnel.sample_count), sample)
   resize = tunnel.reservation.add_sample(kbps, now, @tightest(tunnel.links))
-  @save(name, tunnel, resize)
+  @save_tunnel(name, tunnel, resize)
 }
 
 fn not_its_tunnel() -> error.Error { error.not_found("this router has no such tunnel") }
 
-pub fn State.note_key_holder(edit self, router: Str) {
-  claim @key_holders.row(router) is not none
-
-  @key_holders.put(router, ())
-}
-
-// The first router after `name` that has a tunnel, or may have keys.
-pub fn State.router_after(self, name: Str) -> Text? {
-  tunnels = @tunnels.all_by(it => it.router).after(name).limit(1).values()
-  key_holders = @key_holders.all().after(name).limit(1).keys()
-  (key_holders + tunnels.map<Text>(tunnel => tunnel.router)).min()
-}
-
-pub fn State.has_tunnel_for(self, router: Str) -> Bool {
-  @tunnels.count_by(it => it.router, router) > 0
-}
-
-pub fn State.save_trial(edit self, now: Moment, size: Size) {
-  @trials.put(0, Trial { at: now, padding: "x".repeat(size) })
-}
-
 // Saves a tunnel after one step, along with the resize that the step made.
-fn State.save(edit self, name: Str, take tunnel: Tunnel, resize: Resize?) {
+fn State.save_tunnel(edit self, name: Str, take tunnel: Tunnel, resize: Resize?) {
   proved require if resize is some(made) {
     every link in tunnel.links { made.new_kbps - made.old_kbps <= @free_on(link) }
   }
@@ -379,11 +356,15 @@ pub State is saved_state.Stored {
 
     // Only the tests that break a rule on purpose skip these. package.stet lets no route do so.
     if not tx.skips_proof {
-      proved require if before.is_valid() { after.is_valid() }
-      proved require if before.is_valid() { after.has_causes(before, tx.now) }
+      proved require if before.history_is_valid() { after.history_is_valid() }
+      proved require if before.history_is_valid() { after.has_causes(before, tx.now) }
       proved require if before.links_add_up() { after.links_add_up() }
     }
   }
+}
+
+pub proof fn new_state_is_valid() {
+  claim State {}.history_is_valid() and State {}.links_add_up()
 }
 
 // Whether the history accounts for all that has changed in a tunnel. This replays the change on the

@@ -33,7 +33,7 @@ fn State.forge_resize(edit self, forge: fn(edit Resize?)) {
   _ = tunnel.reservation.end_interval(later)
   var resize = tunnel.reservation.add_sample(900, later)
   forge(edit resize)
-  @save("t", tunnel, resize)
+  @save_tunnel("t", tunnel, resize)
 }
 
 const real = Resize { at: later, old_kbps: 500, new_kbps: 900, reason: :overflow, peak_kbps: 900 }
@@ -101,7 +101,7 @@ test "a record needs a resize of its own" {
   expect broken_rule(state => state.resizes.insert(("t", 2), real)) == unreal
   expect broken_rule(state => {
     state.forge_resize(_ => {})
-    state.save("t", state.tunnel("t"), real)
+    state.save_tunnel("t", state.tunnel("t"), real)
   }) == unreal
 }
 
@@ -135,7 +135,7 @@ test "a fresh reservation is no resize, even with a record to match" {
   expect broken_rule(state => {
     var tunnel = state.tunnel("t")
     tunnel.reservation = Reservation(tunnel.reservation.policy, later)
-    state.save("t", tunnel, Resize {
+    state.save_tunnel("t", tunnel, Resize {
       at: later,
       old_kbps: 500,
       new_kbps: 100,
@@ -163,7 +163,7 @@ test "an interval can't be ended early" {
   expect rule_broken_from(almost_overflowing(), state => {
     var tunnel = state.tunnel("t")
     resize = tunnel.reservation.end_interval(later + 1m)
-    state.save("t", tunnel, resize.map(early => Resize { ..early, at: later }))
+    state.save_tunnel("t", tunnel, resize.map(early => Resize { ..early, at: later }))
   }) == uncaused
 }
 
@@ -182,7 +182,7 @@ test "new settings can't bring a new size with them" {
   expect broken_rule(state => {
     var tunnel = state.tunnel("t")
     tunnel.reservation = Reservation(Policy { ..usual, min_kbps: 900 }, later)
-    state.save("t", tunnel, real)
+    state.save_tunnel("t", tunnel, real)
   }) == uncaused
 }
 
@@ -195,7 +195,7 @@ fn State.forge_sample(edit self, sample: Sample?, kbps: Kbps?) {
   }
 
   resize = if kbps is some(given) { tunnel.reservation.add_sample(given, later) } else { none }
-  @save("t", tunnel, resize)
+  @save_tunnel("t", tunnel, resize)
 }
 
 test "a saved sample is the one that the reservation was given" {
@@ -280,7 +280,7 @@ test "a cut is to the room on the tightest link, and names it" {
     tunnel.sample_count = 1
     state.samples.insert(("t", 1), Sample { at: later, kbps: 900, reserved_kbps: 100 })
     resize = tunnel.reservation.add_sample(900, later, Room { link, free_kbps: Kbps(free_kbps) })
-    state.save("t", tunnel, resize)
+    state.save_tunnel("t", tunnel, resize)
   }) == broken
 }
 
