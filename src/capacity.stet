@@ -99,13 +99,6 @@ fn State.add_to_links(edit self, path: Path, kbps: Int) {
   }
 }
 
-// Whether a link's total has moved since `before` by just as much as its tunnels' reservations.
-// This reads only the tunnels that have changed.
-fn State.total_follows(self, before: State, link: Str) -> Bool {
-  moved = (@links.get(link)?.reserved_kbps else 0) - (before.links.get(link)?.reserved_kbps else 0)
-  @tunnels.total_change(before.tunnels, tunnel => tunnel.reserved_on(link)) == i128(moved)
-}
-
 fn Tunnel.reserved_on(self, link: Str) -> Kbps {
   if @links.any(name => name == link) { @reservation.kbps } else { 0 }
 }
