@@ -2,7 +2,7 @@
 import json { Json }
 import server/http { Created, Reply, Request, Response, SignedIn }
 import server/verbs { Verbs }
-import ./listing { Listing, Wanted }
+import ./listing { Listing, Paging }
 import ./policy { Kbps }
 import ./state { database, Link, Name }
 
@@ -24,10 +24,9 @@ fn view(name: Str, link: Link) -> LinkView {
   }
 }
 
-fn list(_: SignedIn<Text>, request: Request, wanted: Wanted) -> Listing<LinkView> {
+fn list(_: SignedIn<Text>, request: Request, paging: Paging) -> Listing<LinkView> {
   database.read(request, state => {
-    page = state.links.all().page(wanted.from, wanted.limit, (name, link) => view(name, link))
-    Listing { items: page.items, next: page.next }
+    Listing(state.links.all().page(paging.from, paging.limit, (name, link) => view(name, link)))
   })
 }
 

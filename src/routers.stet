@@ -7,7 +7,7 @@ import server/api_keys { Key }
 import server/http { Created, Reply, Request, Response, SignedIn }
 import server/members
 import server/verbs { Verbs }
-import ./listing { Listing, Wanted }
+import ./listing { Listing, Paging }
 import ./policy { Kbps }
 import ./saving
 import ./state { database, Name, State }
@@ -29,15 +29,15 @@ data RouterView is Json { name: Text, key_count: Int }
 // that isn't one gets the first page.
 const cursor_prefix = "after-"
 
-fn list(_: SignedIn<Text>, request: Request, wanted: Wanted) -> Listing<RouterView> {
+fn list(_: SignedIn<Text>, request: Request, paging: Paging) -> Listing<RouterView> {
   all_members = database.members()
   database.read(request, state => {
     var items = List<RouterView>()
-    var last_seen: Text = wanted.from.strip_prefix(cursor_prefix) else ""
+    var last_seen: Text = paging.from.strip_prefix(cursor_prefix) else ""
     while state.router_after(last_seen) is some(name) {
       key_count = api_keys.list(all_members, :team(name)).size
       if key_count > 0 or state.has_tunnel_for(name) {
-        if items.size == wanted.limit {
+        if items.size == paging.limit {
           return Listing { items, next: "{cursor_prefix}{items[items.size - 1].name}" }
         }
 

@@ -46,6 +46,19 @@ pub data Sample { at: Moment, kbps: Kbps, reserved_kbps: Kbps }
 // Rows by their tunnel's name and a number that counts from 1. They pile up, so they're on disk.
 pub type History<Row: store.DiskRow + Copy + Owned> = store.Table<(Text, Int), Row, store.OnDisk>
 
+// One page of a tunnel's history, starting at the cursor `from`. `to_item` is given each row's
+// number.
+pub fn newest_first<Row: store.DiskRow + Copy + Owned, Item: Owned>(
+  history: History<Row>,
+  tunnel: Str,
+  from: Str,
+  limit: Int,
+  to_item: fn(Int, Row) -> Item,
+) -> store.Page<Item> {
+  rows = history.all().under(tunnel).reversed()
+  rows.page<Item>(from, limit, ((_, number), row) => to_item(number, row))
+}
+
 pub type State {
   pub readonly tunnels: store.Table<Text, Tunnel, store.InMemory, TunnelIndexes> = store.Table(),
   pub readonly samples: History<Sample> = store.Table(),
@@ -68,6 +81,9 @@ pub fn State.new() -> State { State {} }
 pub fn State.tunnel(self, name: Str) -> Tunnel {
   @tunnels.get(name) else fail error.not_found("there's no such tunnel")
 }
+
+// Fails with 404 if it doesn't.
+pub fn State.check_tunnel_exists(self, name: Str) { _ = @tunnel(name) }
 
 // If `start_kbps` is none, the tunnel starts at its lowest allowed size.
 pub fn State.add_tunnel(

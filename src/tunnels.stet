@@ -1,11 +1,12 @@
 // The operators' JSON routes for tunnels and their history.
 import json { Json }
 import server/http { Created, Reply, Request, Response, SignedIn }
+import server/store
 import server/verbs { Verbs }
-import ./listing { Listing, Wanted }
+import ./listing { Listing, Paging }
 import ./policy { Kbps, Policy, PolicyChange }
 import ./reservation { Reason, Resize }
-import ./state { database, Name, Path, State }
+import ./state { database, History, Name, Path, Sample, State, newest_first }
 
 pub fn add_routes(edit router: http.Router<Text>) {
   router.read("GET /api/tunnels", list)
@@ -85,30 +86,25 @@ fn change_settings(
   })
 }
 
-fn list(_: SignedIn<Text>, request: Request, wanted: Wanted) -> Listing<TunnelView> {
+fn list(_: SignedIn<Text>, request: Request, paging: Paging) -> Listing<TunnelView> {
   database.read(request, state => {
-    page = state.tunnels.all().page(wanted.from, wanted.limit, (name, _) => view(state, name))
-    Listing { items: page.items, next: page.next }
+    Listing(state.tunnels.all().page(paging.from, paging.limit, (name, _) => view(state, name)))
   })
 }
 
 data SampleView is Json { number: Int, at: Moment, kbps: Kbps, reserved_kbps: Kbps }
 
+fn sample_view(number: Int, sample: Sample) -> SampleView {
+  SampleView { number, at: sample.at, kbps: sample.kbps, reserved_kbps: sample.reserved_kbps }
+}
+
 fn list_samples(
   _: SignedIn<Text>,
   request: Request,
   name: Name,
-  wanted: Wanted,
+  paging: Paging,
 ) -> Listing<SampleView> {
-  database.read(request, state => {
-    _ = state.tunnel(name)
-    newest_first = state.samples.all().under(name).reversed()
-    page = newest_first.page(wanted.from, wanted.limit, ((_, number), sample) => {
-      SampleView { number, at: sample.at, kbps: sample.kbps, reserved_kbps: sample.reserved_kbps }
-    })
-
-    Listing { items: page.items, next: page.next }
-  })
+  database.read(request, state => list_history(state, state.samples, name, paging, sample_view))
 }
 
 data ResizeView {
@@ -124,21 +120,28 @@ data ResizeView {
 
 ResizeView is Json { writes_null = true }
 
+fn resize_view(number: Int, resize: Resize) -> ResizeView {
+  Resize { at, old_kbps, new_kbps, reason, peak_kbps, cut } = resize
+  (wanted_kbps, limited_by) = (cut?.wanted_kbps else new_kbps, cut?.link)
+  ResizeView { number, at, old_kbps, new_kbps, reason, peak_kbps, wanted_kbps, limited_by }
+}
+
 fn list_resizes(
   _: SignedIn<Text>,
   request: Request,
   name: Name,
-  wanted: Wanted,
+  paging: Paging,
 ) -> Listing<ResizeView> {
-  database.read(request, state => {
-    _ = state.tunnel(name)
-    newest_first = state.resizes.all().under(name).reversed()
-    page = newest_first.page(wanted.from, wanted.limit, ((_, number), resize) => {
-      Resize { at, old_kbps, new_kbps, reason, peak_kbps, cut } = resize
-      (wanted_kbps, limited_by) = (cut?.wanted_kbps else new_kbps, cut?.link)
-      ResizeView { number, at, old_kbps, new_kbps, reason, peak_kbps, wanted_kbps, limited_by }
-    })
+  database.read(request, state => list_history(state, state.resizes, name, paging, resize_view))
+}
 
-    Listing { items: page.items, next: page.next }
-  })
+fn list_history<Row: store.DiskRow + Copy + Owned, View: Owned>(
+  state: State,
+  history: History<Row>,
+  name: Str,
+  paging: Paging,
+  to_view: fn(Int, Row) -> View,
+) -> Listing<View> {
+  state.check_tunnel_exists(name)
+  Listing(newest_first(history, name, paging.from, paging.limit, to_view))
 }
