@@ -2,10 +2,11 @@
 import markup
 import time
 import server/http { Request, Response, SignedIn }
+import server/store
 import server/verbs { Verbs }
 import ./layout { link_anchor, number_cells, rows_per_page }
 import ./reservation { Resize }
-import ./state { database, Name, Sample, State, Tunnel }
+import ./state { database, Name, Sample, State, Tunnel, newest_first }
 
 pub fn add_routes(edit router: http.Router<Text>) { router.read("GET /tunnels/:name", show) }
 
@@ -65,22 +66,14 @@ fn path(tunnel: Tunnel) -> List<Html> {
 }
 
 fn samples(state: State, name: Str, cursors: Cursors) -> Html {
-  newest_first = state.samples.all().under(name).reversed()
-  page = newest_first.page(cursors.samples, rows_per_page, (_, sample) => sample_row(sample))
-  if page.items.is_empty() { return "<p>No samples yet.</p>" }
-
-  links = page_links("samples", cursors.samples, page.next, start => {
-    Cursors { ..cursors, samples: start }
-  })
-
-  """
-    <table>
-    <tr><th>Time (UTC)</th><th class="number">Traffic (kbit/s)</th><th class="number">Reserved</th><th></th></tr>
-    {page.items}
-    </table>
-    <nav>{links}</nav>
-    """
+  from = cursors.samples
+  page = newest_first(state.samples, name, from, rows_per_page, (_, sample) => sample_row(sample))
+  history_table("samples", sample_headings, page, from, to => Cursors { ..cursors, samples: to })
 }
+
+const sample_headings: Html = """
+  <tr><th>Time (UTC)</th><th class="number">Traffic (kbit/s)</th><th class="number">Reserved</th><th></th></tr>
+  """
 
 fn sample_row(sample: Sample) -> Html {
   cells: Html = "<td>{timestamp(sample.at)}</td>{number_cells([sample.kbps, sample.reserved_kbps])}"
@@ -92,23 +85,15 @@ fn sample_row(sample: Sample) -> Html {
 }
 
 fn resizes(state: State, name: Str, cursors: Cursors) -> Html {
-  newest_first = state.resizes.all().under(name).reversed()
-  page = newest_first.page(cursors.resizes, rows_per_page, (_, resize) => resize_row(resize))
-  if page.items.is_empty() { return "<p>No resizes yet.</p>" }
-
-  links = page_links("resizes", cursors.resizes, page.next, start => {
-    Cursors { ..cursors, resizes: start }
-  })
-
-  """
-    <table>
-    <tr><th>Time (UTC)</th><th class="number">Old (kbit/s)</th><th class="number">New</th>
-    <th class="number">Peak</th><th>Reason</th><th>Cut</th></tr>
-    {page.items}
-    </table>
-    <nav>{links}</nav>
-    """
+  from = cursors.resizes
+  page = newest_first(state.resizes, name, from, rows_per_page, (_, resize) => resize_row(resize))
+  history_table("resizes", resize_headings, page, from, to => Cursors { ..cursors, resizes: to })
 }
+
+const resize_headings: Html = """
+  <tr><th>Time (UTC)</th><th class="number">Old (kbit/s)</th><th class="number">New</th>
+  <th class="number">Peak</th><th>Reason</th><th>Cut</th></tr>
+  """
 
 fn resize_row(resize: Resize) -> Html {
   numbers = number_cells([resize.old_kbps, resize.new_kbps, resize.peak_kbps])
@@ -121,15 +106,24 @@ fn resize_row(resize: Resize) -> Html {
   "<tr><td>{timestamp(resize.at)}</td>{numbers}<td>{resize.reason.name}</td><td>{shortfall}</td></tr>"
 }
 
-// The links below one table. `starting_at` moves that table's cursor, and keeps the other's.
-fn page_links(noun: Str, current: Str, next: Text?, starting_at: fn(Str) -> Cursors) -> List<Html> {
-  var links = List<Html>()
-  if not current.is_empty() { links.push(link(starting_at(""), "Newest {noun}")) }
-  if next is some(older) { links.push(link(starting_at(older), "Older {noun}")) }
-  links
+// The page that starts at `from`, with anchors to the newest page and to the next. `moved` moves
+// this table's cursor, and keeps the other's.
+fn history_table(
+  noun: Str,
+  headings: Html,
+  page: store.Page<Html>,
+  from: Str,
+  moved: fn(Str) -> Cursors,
+) -> Html {
+  if page.items.is_empty() { return "<p>No {noun} yet.</p>" }
+
+  var anchors = List<Html>()
+  if not from.is_empty() { anchors.push(anchor(moved(""), "Newest {noun}")) }
+  if page.next is some(older) { anchors.push(anchor(moved(older), "Older {noun}")) }
+  layout.paged_table(headings, page.items, "{anchors}")
 }
 
-fn link(to: Cursors, label: Str) -> Html {
+fn anchor(to: Cursors, label: Str) -> Html {
   "<a href='?samples={to.samples}&amp;resizes={to.resizes}'>{label}</a>"
 }
 

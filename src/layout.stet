@@ -47,6 +47,17 @@ pub fn live_sections(sections: Html) -> Html {
     """
 }
 
+// A table, with the anchors that lead to its other pages.
+pub fn paged_table(headings: Html, rows: List<Html>, anchors: Html) -> Html {
+  """
+    <table>
+    {headings}
+    {rows}
+    </table>
+    <nav>{anchors}</nav>
+    """
+}
+
 pub fn number_cells(numbers: [Int]) -> List<Html> {
   numbers.map<Html>(number => "<td class='number'>{number.with_commas()}</td>")
 }

@@ -4,7 +4,7 @@ import server/http { Anyone, Request, SignedIn }
 import server/updates
 import server/verbs { Verbs }
 import ./layout { ListCursor }
-import ./link_pages
+import ./link_page
 import ./state { database, Name, State, Tunnel }
 
 const script: Literal = embed "live.js"
@@ -40,7 +40,7 @@ fn watch_link(
 ) {
   updates.notify_on_change(request, caller.id, edit out, () => {
     state = database.state()
-    shown = link_pages.page_of_tunnels(state, name, cursor).items
+    shown = link_page.page_of_tunnels(state, name, cursor).items
     some((state.link(name), shown.map(((_, tunnel)) => watched(state, tunnel))))
   })
 }

@@ -30,9 +30,9 @@ import ./accounts
 import ./history_page
 import ./intervals
 import ./layout
-import ./link_pages
+import ./link_page
 import ./links
-import ./list_page
+import ./list_pages
 import ./live
 import ./routers
 import ./saving
@@ -41,9 +41,9 @@ import ./tunnels
 
 fn add_routes(edit router: http.Router<Text>) {
   accounts.add_routes(edit router)
-  list_page.add_routes(edit router)
+  list_pages.add_routes(edit router)
   history_page.add_routes(edit router)
-  link_pages.add_routes(edit router)
+  link_page.add_routes(edit router)
   links.add_routes(edit router)
   live.add_routes(edit router)
   routers.add_routes(edit router)

@@ -5,8 +5,8 @@ import ./helpers {
   with_links, with_router, with_server, with_tunnel,
 }
 
-// The address of the page's first link that has this text.
-fn link(shown: Reply, label: Str) -> Text {
+// The address of the page's first anchor that has this text.
+fn href(shown: Reply, label: Str) -> Text {
   (before, after) = shown.body.cut_text("'>{label}</a>")
   expect after is not none
   (before.cut_last('\'').1 else "").replace("&amp;", "&")
@@ -35,7 +35,7 @@ test "a long list of tunnels comes in pages" with scenarios {
 
     first = admin.get("/")
     expect first.contains("tunnel-50") and not first.contains("tunnel-51")
-    second = admin.get(link(first, "More tunnels"))
+    second = admin.get(href(first, "More tunnels"))
     expect second.contains("tunnel-51") and not second.contains("tunnel-50")
   })
 }
@@ -54,7 +54,7 @@ fn texts(html: Str) -> Text {
 
 test "a tunnel's page shows its samples and resizes, newest first" with scenarios {
   with_tunnel(usual, (admin, ams1) => {
-    path = link(admin.get("/"), "ams-fra")
+    path = href(admin.get("/"), "ams-fra")
     expect admin.get(path).contains("No samples yet.")
       and admin.get(path).contains("No resizes yet.")
     for kbps in [1950, 200, 300, 2000] { _ = post_sample(ams1, "ams-fra", kbps) }
@@ -99,14 +99,14 @@ test "samples and resizes are paged separately" with scenarios {
     newest = admin.get(path)
     expect rows(newest, "samples").size == 50 and rows(newest, "resizes").size == 50
 
-    older = admin.get(path + link(newest, "Older samples"))
+    older = admin.get(path + href(newest, "Older samples"))
     expect rows(older, "samples") == ["101 | 100 | over"] and rows(older, "resizes").size == 50
 
-    oldest = admin.get(path + link(older, "Older resizes"))
+    oldest = admin.get(path + href(older, "Older resizes"))
     expect rows(oldest, "samples") == ["101 | 100 | over"] and not oldest.contains("Older")
     expect rows(oldest, "resizes") == ["100 | 200 | 101 | overflow"]
 
-    back = admin.get(path + link(oldest, "Newest samples"))
+    back = admin.get(path + href(oldest, "Newest samples"))
     expect rows(back, "samples").size == 50 and rows(back, "resizes").size == 1
   })
 }
@@ -122,7 +122,7 @@ fn figures(shown: Reply) -> Text {
 
 test "the pages show a link's figures, a cut, and which link holds a tunnel" with scenarios {
   with_links([("core", 10_400), ("wide", 50_000)], (admin, ams1) => {
-    links_path = link(admin.get("/"), "Links")
+    links_path = href(admin.get("/"), "Links")
     expect admin.get("/links/core").contains("No tunnels yet.")
     _ = post_tunnel(admin, "b", hourly, links: ["wide", "core"])
     _ = post_tunnel(admin, "a", hourly, links: ["core"])
@@ -132,16 +132,16 @@ test "the pages show a link's figures, a cut, and which link holds a tunnel" wit
 
     links = admin.get(links_path)
     expect table_rows(links) == ["core | 10,400 | 10,000 | 400", "wide | 50,000 | 4,500 | 45,500"]
-    core = admin.get(link(links, "core"))
+    core = admin.get(href(links, "core"))
     expect figures(core)
       == "Capacity | 10,400 kbit/s | Reserved | 10,000 kbit/s | Free | 400 kbit/s"
     expect table_rows(core) == ["a | 5,500", "b | 4,500 | held by this link"]
 
-    b = admin.get(link(core, "b"))
+    b = admin.get(href(core, "b"))
     expect figures(b).ends_with("Links | wide | core | Held by | core")
     expect rows(b, "resizes")
       == ["1,000 | 4,500 | 5,900 | overflow | wanted 6,000, limited by  | core"]
-    expect table_rows(admin.get(link(b, "wide"))) == ["b | 4,500"]
+    expect table_rows(admin.get(href(b, "wide"))) == ["b | 4,500"]
     expect figures(admin.get("/tunnels/alone")).ends_with("Links | None")
 
     _ = put_capacity(admin, "core", 12_000)
@@ -189,7 +189,7 @@ test "long lists of links, and of a link's tunnels, come in pages by name" with 
     ] {
       first = admin.get(path)
       expect table_rows(first).size == 50 and table_rows(first)[0].starts_with("{noun}-01")
-      second = admin.get(link(first, "More {noun}s"))
+      second = admin.get(href(first, "More {noun}s"))
       expect table_rows(second) == [last_row] and not second.contains("More")
     }
   })
