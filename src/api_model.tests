@@ -2,10 +2,11 @@
 // intervals, and restarts.
 import json { Json }
 import server/scenarios { TestClient, checkpoint, power_loss, start, wait }
+import ./events { RouterName, TunnelName, busy_events }
 import ./helpers {
   add_router, listed_resizes, log_in, post_link, post_sample, put_capacity, with_server,
 }
-import ./model { Network, RouterName, TunnelName, busy_events }
+import ./model { Network }
 import ./policy { Policy }
 import ./reservation { Resize }
 import ./state { Sample }

@@ -1,13 +1,11 @@
-// Compares the stored data with a slow model that's written from SPEC.md and NOTES.md. The model
-// keeps every sample, counts each interval down, tries every size and adds each link up afresh, and
-// shares no logic with the code. api_model.tests compares it with the running server.
-import error
+// A slow model of the service, written from SPEC.md, README.md and NOTES.md. It keeps every sample,
+// counts each interval down, tries every size and adds each link up afresh, and shares no logic
+// with the code. state_model.tests compares it with the stored data, and api_model.tests with the
+// running server.
 import json
-import random
-import server/saved_state
 import ./policy { Policy, PolicyChange }
 import ./reservation { Cut, Reason, Resize }
-import ./state { Name, Path, Sample, State }
+import ./state { Sample }
 
 pub type Model {
   pub readonly router: Text,
@@ -32,7 +30,7 @@ pub Network is Equal
 
 pub fn Network.new() -> Network { Network {} }
 
-fn allowed_sizes(policy: Policy) -> List<Int> {
+pub fn allowed_sizes(policy: Policy) -> List<Int> {
   var sizes = List<Int>()
   for size in 0..=policy.max_kbps by policy.step_kbps {
     if size >= policy.min_kbps { sizes.push(size) }
@@ -179,221 +177,3 @@ pub fn Network.pass(edit self, tick: Duration) {
     model.in_ended_interval.append(replace(edit model.in_interval, []))
   }
 }
-
-type Small = Int where 0 <= it <= 40
-type Few = Int where 1 <= it <= 4
-type Percent = Int where 0 <= it <= 120
-
-pub data Setup { min: Small, room: Small, step: Few, threshold: Percent, length: Few, run: Few }
-
-// The interval is `length` times `unit`.
-pub fn Setup.to_policy(self, unit: Duration) -> Policy {
-  Policy {
-    min_kbps: @min / 2,
-    max_kbps: @min / 2 + @step - 1 + @room,
-    step_kbps: @step,
-    threshold_percent: @threshold,
-    interval_seconds: @length * unit.seconds(),
-    overflow_samples: @run,
-  }
-}
-
-pub type Field = min | max | step | threshold | length | run
-
-// A change that gives just these fields the values that `to_policy` does.
-pub fn Setup.to_change(self, unit: Duration, fields: [Field]) -> PolicyChange {
-  whole = @to_policy(unit)
-  var change = PolicyChange {}
-  for field in fields {
-    match field {
-      :min => change.min_kbps = whole.min_kbps
-      :max => change.max_kbps = whole.max_kbps
-      :step => change.step_kbps = whole.step_kbps
-      :threshold => change.threshold_percent = whole.threshold_percent
-      :length => change.interval_seconds = whole.interval_seconds
-      :run => change.overflow_samples = whole.overflow_samples
-    }
-  }
-
-  change
-}
-
-// One name begins with the other, as their rows' keys then do.
-pub type TunnelName = t | t2
-pub type RouterName = r | r2
-pub type LinkName = x | y
-
-// But for the first two, each is named for its links.
-pub type PathChoice = left_out | empty | x | y | x_y | y_x
-
-pub fn PathChoice.links(self) -> List<Text>? {
-  match self {
-    :left_out => none
-    :empty => some([])
-    else => @name.split('_').map<Text>(link => link)
-  }
-}
-
-pub type Event =
-  // This creates the tunnel if there's none, and only then is `start_kbps` sent.
-  | configure(TunnelName, RouterName, Setup, PathChoice, start_kbps: Small?)
-  | change(TunnelName, RouterName?, Setup, List<Field>, PathChoice)
-  | set_capacity(LinkName, Small)  // This creates the link if there's none.
-  | sample(TunnelName, Small)
-  | stray_sample(TunnelName, RouterName, Small)
-  | tick(is_job_on_time: Bool)
-
-// Generated lists are short, and often name a tunnel that isn't there. These are long and busy.
-pub fn busy_events(seed: u64, count: Int) -> List<Event> {
-  var rng = random.new(seed)
-  List.filled_by(count, _ => {
-    name = TunnelName.all[rng.below(2)]
-    router = RouterName.all[rng.below(2)]
-    setup = Setup {
-      min: rng.below(20),
-      room: 10 + rng.below(31),
-      step: 1 + rng.below(4),
-      threshold: rng.below(7) * 10,
-      length: 1 + rng.below(4),
-      run: 1 + rng.below(4),
-    }
-
-    match rng.below(12) {
-      0 | 1 => :configure(
-        name,
-        router,
-        setup,
-        PathChoice.all[rng.below(6)],
-        if rng.below(2) == 0 { none } else { Small(rng.below(16) * 2) },
-      )
-      2..=5 => :sample(name, rng.below(41))
-      6 => :stray_sample(name, router, rng.below(41))
-      7 => :set_capacity(LinkName.all[rng.below(2)], 10 + rng.below(31))
-      8 => :change(
-        name,
-        if rng.below(2) == 0 { none } else { router },
-        setup,
-        Field.all.filter(_ => rng.below(3) == 0),
-        PathChoice.all[rng.below(6)],
-      )
-      else => :tick(rng.below(3) > 0)
-    }
-  })
-}
-
-// Makes a change as the store does, so one that fails saves nothing. Returns whether it was saved.
-fn save(edit state: State, now: Moment, change: fn(edit State) fails error.Error) -> Bool {
-  var after = copy state, tx = saved_state.fake_tx("", now)
-  change(edit after) catch _ { return false }
-  saved_state.run_rules(state, after, edit tx)
-  expect tx.broken_rule is none
-  state = after
-  true
-}
-
-fn expect_match(state: State, network: Network) {
-  expect state.tunnels.size() == network.tunnels.size
-  for name, model in network.tunnels {
-    tunnel = state.tunnel(name)
-    expect tunnel.router == model.router and tunnel.reservation.policy == model.policy
-    expect state.samples.all().under(name).values() == model.samples
-    expect state.resizes.all().under(name).values() == model.resizes
-    expect tunnel.reservation.kbps == model.reserved
-    expect tunnel.reservation.overflow.length == model.in_run.size
-    expect tunnel.links == model.links and state.held_by(tunnel) == network.held_by(name)
-  }
-
-  for name, capacity in network.capacities {
-    link = state.link(name)
-    expect link.capacity_kbps == capacity and link.reserved_kbps == network.reserved_on(name)
-  }
-}
-
-fn play(events: [Event]) {
-  tick = 500ms
-  var network = Network(), state = State(), now = Moment.from_ms(1_800_000_007_123)
-  for event in events + [:tick(true)] {
-    match event {
-      :configure(tunnel, router, setup, choice, start_kbps) => {
-        (name, policy) = (tunnel.name, setup.to_policy(1s))
-        path = choice.links().map(links => Path(links.map(link => Name(link))))
-        is_saved = save(edit state, now, it => {
-          if network.tunnels.has(name) {
-            it.change_settings(name, Name(router.name), setup.to_change(1s, Field.all), now, path)
-          } else {
-            it.add_tunnel(name, router.name, policy, now, path else [], start_kbps)
-          }
-        })
-
-        status = network.configure(name, router.name, policy, choice.links(), start_kbps, now)
-        expect is_saved == (status < 300)
-      }
-      :change(tunnel, new_router, setup, fields, choice) => {
-        (router, change) = (new_router.map(it => Name(it.name)), setup.to_change(1s, fields))
-        path = choice.links().map(links => Path(links.map(link => Name(link))))
-        expect save(
-          edit state,
-          now,
-          it => it.change_settings(tunnel.name, router, change, now, path),
-        ) == (network.change(tunnel.name, router, change, choice.links(), now) == 200)
-      }
-      :set_capacity(link, kbps) => {
-        is_saved = save(edit state, now, it => {
-          if network.capacities.has(link.name) {
-            it.set_capacity(link.name, kbps)
-          } else {
-            it.add_link(link.name, kbps)
-          }
-        })
-
-        expect is_saved == (network.set_capacity(link.name, kbps) < 300)
-      }
-      :sample(tunnel, kbps) => {
-        router = network.tunnels.get(tunnel.name)?.router else continue
-        expect save(edit state, now, it => it.add_sample(tunnel.name, router, kbps, now))
-        expect network.add_sample(tunnel.name, router, kbps, now)
-      }
-      :stray_sample(tunnel, router, kbps) => {
-        expect save(edit state, now, it => it.add_sample(tunnel.name, router.name, kbps, now))
-          == network.add_sample(tunnel.name, router.name, kbps, now)
-      }
-      :tick(is_job_on_time) => {
-        now += tick
-        network.pass(tick)
-        for name in network.tunnels.keys() {
-          if not is_job_on_time { continue }
-          expect save(edit state, now, it => it.end_interval(name, now))
-          network.notice(name, now)
-        }
-      }
-    }
-
-    expect_match(state, network)
-  }
-}
-
-test "the stored data matches a slow model" (setup: Setup, events: List<Event>) {
-  play([Event.configure(:t, :r, setup, :left_out, none)] + events)
-}
-
-test "it matches for a tunnel that starts at any size that it's allowed" (
-  setup: Setup,
-  choice: Small,
-  events: List<Event>,
-) {
-  sizes = allowed_sizes(setup.to_policy(1s)).filter_map(size => Small.of(size))
-  play([Event.configure(:t, :r, setup, :left_out, sizes[choice % sizes.size])] + events)
-}
-
-test "it matches for two tunnels that start on the same links" (
-  setup: Setup,
-  x: Small,
-  y: Small,
-  events: List<Event>,
-) {
-  links = [Event.set_capacity(:x, x), :set_capacity(:y, y)]
-  tunnels = [Event.configure(:t, :r, setup, :x_y, none), :configure(:t2, :r, setup, :y_x, none)]
-  play(links[..] + tunnels + events)
-}
-
-test "it still matches over a long, busy run" (seed: u64) { play(busy_events(seed, 200)) }
