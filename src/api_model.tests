@@ -2,9 +2,10 @@
 // intervals, and restarts.
 import json { Json }
 import server/scenarios { TestClient, checkpoint, power_loss, start, wait }
-import ./events { RouterName, TunnelName, busy_events }
+import ./events { RouterName, TunnelName, busy_events, to_play }
 import ./helpers {
-  add_router, listed_resizes, log_in, post_link, post_sample, put_capacity, with_server,
+  add_router, listed_resizes, log_in, post_link, post_sample, post_tunnel, put_capacity,
+  with_server,
 }
 import ./model { Network }
 import ./policy { Policy }
@@ -81,7 +82,7 @@ test "the server matches the slow model" (seed: u64) with scenarios {
     routers = Map.of(RouterName.all, router => (router.name, add_router(admin, router.name)))
     began = clock()
     var network = Network(), now = began, is_up = true
-    for event in busy_events(seed, 80) + [:tick(true)] {
+    for event in to_play(busy_events(seed, 80)) {
       // The power stays off for as long as the job is to be late.
       if not is_up and event is not :tick(false) {
         start([])
@@ -91,27 +92,18 @@ test "the server matches the slow model" (seed: u64) with scenarios {
       }
 
       match event {
-        :configure(tunnel, router, setup, choice, start_kbps) => {
-          (name, policy) = (tunnel.name, setup.to_policy(tick))
-          var body = json.object().put("router", router.name).put("policy", policy)
-          if choice.links() is some(links) { body = body.put("links", links) }
-          reply = if network.tunnels.has(name) {
-            admin.put("/api/tunnels/{name}", body.finish())
-          } else {
-            if start_kbps is some(kbps) { body = body.put("start_kbps", kbps) }
-            admin.post("/api/tunnels", body.put("name", name).finish())
-          }
-
-          status = network.configure(name, router.name, policy, choice.links(), start_kbps, now)
-          expect reply.status() == status
+        :add_tunnel(tunnel, router, setup, choice, start_kbps) => {
+          (name, policy, links) = (tunnel.name, setup.to_policy(tick), choice.links())
+          expect post_tunnel(admin, name, policy, router.name, links, start_kbps).status()
+            == network.add_tunnel(name, router.name, policy, links else [], start_kbps)
         }
-        :change(tunnel, new_router, setup, fields, choice) => {
+        :change_settings(tunnel, new_router, setup, fields, choice) => {
           (router, change) = (new_router.map<Text>(it => it.name), setup.to_change(tick, fields))
           var body = json.object().put("policy", change)
           if router is some(name) { body = body.put("router", name) }
           if choice.links() is some(links) { body = body.put("links", links) }
           expect admin.put("/api/tunnels/{tunnel.name}", body.finish()).status()
-            == network.change(tunnel.name, router, change, choice.links(), now)
+            == network.change_settings(tunnel.name, router, change, choice.links(), now)
         }
         :set_capacity(link, kbps) => {
           reply = if network.capacities.has(link.name) {

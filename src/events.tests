@@ -57,13 +57,26 @@ pub fn PathChoice.links(self) -> List<Text>? {
 }
 
 pub type Event =
-  // This creates the tunnel if there's none, and only then is `start_kbps` sent.
-  | configure(TunnelName, RouterName, Setup, PathChoice, start_kbps: Small?)
-  | change(TunnelName, RouterName?, Setup, List<Field>, PathChoice)
+  | add_tunnel(TunnelName, RouterName, Setup, PathChoice, start_kbps: Small?)
+  | change_settings(TunnelName, RouterName?, Setup, List<Field>, PathChoice)
   | set_capacity(LinkName, Small)  // This creates the link if there's none.
   | sample(TunnelName, Small)
   | stray_sample(TunnelName, RouterName, Small)
   | tick(is_job_on_time: Bool)
+
+// The events to play, given those that were drawn. A new tunnel's name is usually taken, so each is
+// followed by a change to all of the same settings. A last tick lets the job catch up.
+pub fn to_play(drawn: [Event]) -> List<Event> {
+  var events = List<Event>()
+  for event in drawn {
+    events.push(event)
+    if event is :add_tunnel(name, router, setup, path, _) {
+      events.push(:change_settings(name, router, setup, Field.all, path))
+    }
+  }
+
+  events + [:tick(true)]
+}
 
 // Generated lists are short, and often name a tunnel that isn't there. These are long and busy.
 pub fn busy_events(seed: u64, count: Int) -> List<Event> {
@@ -81,7 +94,7 @@ pub fn busy_events(seed: u64, count: Int) -> List<Event> {
     }
 
     match rng.below(12) {
-      0 | 1 => :configure(
+      0 | 1 => :add_tunnel(
         name,
         router,
         setup,
@@ -91,7 +104,7 @@ pub fn busy_events(seed: u64, count: Int) -> List<Event> {
       2..=5 => :sample(name, rng.below(41))
       6 => :stray_sample(name, router, rng.below(41))
       7 => :set_capacity(LinkName.all[rng.below(2)], 10 + rng.below(31))
-      8 => :change(
+      8 => :change_settings(
         name,
         if rng.below(2) == 0 { none } else { router },
         setup,

@@ -30,13 +30,17 @@ pub Network is Equal
 
 pub fn Network.new() -> Network { Network {} }
 
-pub fn allowed_sizes(policy: Policy) -> List<Int> {
+fn multiples_between(low: Int, high: Int, step: Int) -> List<Int> {
   var sizes = List<Int>()
-  for size in 0..=policy.max_kbps by policy.step_kbps {
-    if size >= policy.min_kbps { sizes.push(size) }
+  for size in 0..=high by step {
+    if size >= low { sizes.push(size) }
   }
 
   sizes
+}
+
+pub fn allowed_sizes(policy: Policy) -> List<Int> {
+  multiples_between(policy.min_kbps, policy.max_kbps, policy.step_kbps)
 }
 
 fn size_for(policy: Policy, samples: [Int]) -> Int {
@@ -110,37 +114,27 @@ pub fn Network.add_sample(edit self, name: Str, router: Str, kbps: Int, now: Mom
   true
 }
 
-// Creates a tunnel or changes its settings, and returns the status of the reply.
-pub fn Network.configure(
+// Returns the status of the reply.
+pub fn Network.add_tunnel(
   edit self,
   name: Str,
   router: Str,
   policy: Policy,
-  links: List<Text>?,
+  links: List<Text>,
   start_kbps: Int?,
-  now: Moment,
 ) -> Int {
-  if (links else []).any(link => not @capacities.has(link)) { return 400 }
-  first_size = if @tunnels.has(name) { none } else { start_kbps }
-  if first_size is some(size) and not allowed_sizes(policy).has(size) { return 400 }
-  var tried = copy self
-  tried.notice(name, now)
-  interval_left = 1s * policy.interval_seconds
-  new = Model { router, policy, reserved: first_size else size_for(policy, []), interval_left }
-  edit model = tried.tunnels.get_or_insert(name, new)
-  if not allowed_sizes(policy).has(model.reserved) { return 409 }
-  if policy.interval_seconds != model.policy.interval_seconds {
-    model.interval_left = interval_left
-  }
+  reserved = start_kbps else size_for(policy, [])
+  if not @has_links(links) or not allowed_sizes(policy).has(reserved) { return 400 }
+  if @tunnels.has(name) { return 409 }
 
-  model.router = router
-  model.policy = policy
-  if links is some(path) { model.links = path }
-  @accept(tried, is_new: not @tunnels.has(name))
+  var tried = copy self
+  interval_left = 1s * policy.interval_seconds
+  tried.tunnels[name] = Model { router, policy, reserved, links, interval_left }
+  @accept(tried, 201)
 }
 
-// Changes just these of a tunnel's settings, and returns the status of the reply.
-pub fn Network.change(
+// Changes just the settings that it's given, and returns the status of the reply.
+pub fn Network.change_settings(
   edit self,
   name: Str,
   router: Text?,
@@ -148,24 +142,46 @@ pub fn Network.change(
   links: List<Text>?,
   now: Moment,
 ) -> Int {
-  model = copy (@tunnels.get(name) else return 404)
-  var fields = json.decode<Map<Text, Int>>(json.encode(model.policy))
-  for field, value in json.decode<Map<Text, Int>>(json.encode(change)) { fields[field] = value }
-  whole = json.try_decode<Policy>(json.encode(fields)) else return 400
-  @configure(name, router else model.router, whole, links, none, now)
+  if not @tunnels.has(name) { return 404 }
+  policy = merged(@tunnels[name].policy, change) else return 400
+  if not @has_links(links else []) { return 400 }
+
+  var tried = copy self
+  tried.notice(name, now)
+  edit model = tried.tunnels[name]
+  if not allowed_sizes(policy).has(model.reserved) { return 409 }
+  if policy.interval_seconds != model.policy.interval_seconds {
+    model.interval_left = 1s * policy.interval_seconds
+  }
+
+  model.policy = policy
+  if router is some(new_router) { model.router = new_router }
+  if links is some(path) { model.links = path }
+  @accept(tried, 200)
 }
+
+// Lays a change's JSON over a policy's. Returns none if that allows no size.
+fn merged(policy: Policy, change: PolicyChange) -> Policy? {
+  var fields = json.decode<Map<Text, Int>>(json.encode(policy))
+  for field, value in json.decode<Map<Text, Int>>(json.encode(change)) { fields[field] = value }
+  sizes = multiples_between(fields["min_kbps"], fields["max_kbps"], fields["step_kbps"])
+  if sizes.is_empty() { none } else { json.decode<Policy>(json.encode(fields)) }
+}
+
+fn Network.has_links(self, links: [Text]) -> Bool { links.all(link => @capacities.has(link)) }
 
 // Creates a link or changes its capacity, and returns the status of the reply.
 pub fn Network.set_capacity(edit self, link: Str, kbps: Int) -> Int {
   var tried = copy self
   tried.capacities[link] = kbps
-  @accept(tried, is_new: not @capacities.has(link))
+  @accept(tried, if @capacities.has(link) { 200 } else { 201 })
 }
 
-fn Network.accept(edit self, take tried: Network, is_new: Bool) -> Int {
+// Keeps what was tried and returns `status`, unless that overfills a link.
+fn Network.accept(edit self, take tried: Network, status: Int) -> Int {
   if not tried.overfilled().is_empty() { return 409 }
   self = tried
-  if is_new { 201 } else { 200 }
+  status
 }
 
 // Every interval has to be a whole number of ticks.

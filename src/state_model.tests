@@ -1,7 +1,7 @@
 // Compares the stored data with the slow model, after each of a run of drawn events.
 import error
 import server/saved_state
-import ./events { Event, Field, Setup, Small, busy_events }
+import ./events { Event, Setup, Small, busy_events, to_play }
 import ./model { Network, allowed_sizes }
 import ./state { Name, Path, State }
 
@@ -33,33 +33,29 @@ fn expect_match(state: State, network: Network) {
   }
 }
 
+fn to_path(links: List<Text>) -> Path { Path(links.map(link => Name(link))) }
+
 fn play(events: [Event]) {
   tick = 500ms
   var network = Network(), state = State(), now = Moment.from_ms(1_800_000_007_123)
-  for event in events + [:tick(true)] {
+  for event in to_play(events) {
     match event {
-      :configure(tunnel, router, setup, choice, start_kbps) => {
-        (name, policy) = (tunnel.name, setup.to_policy(1s))
-        path = choice.links().map(links => Path(links.map(link => Name(link))))
+      :add_tunnel(tunnel, router, setup, choice, start_kbps) => {
+        (name, policy, links) = (tunnel.name, setup.to_policy(1s), choice.links() else [])
         is_saved = save(edit state, now, it => {
-          if network.tunnels.has(name) {
-            it.change_settings(name, Name(router.name), setup.to_change(1s, Field.all), now, path)
-          } else {
-            it.add_tunnel(name, router.name, policy, now, path else [], start_kbps)
-          }
+          it.add_tunnel(name, router.name, policy, now, to_path(links), start_kbps)
         })
 
-        status = network.configure(name, router.name, policy, choice.links(), start_kbps, now)
-        expect is_saved == (status < 300)
+        expect is_saved == (network.add_tunnel(name, router.name, policy, links, start_kbps) == 201)
       }
-      :change(tunnel, new_router, setup, fields, choice) => {
-        (router, change) = (new_router.map(it => Name(it.name)), setup.to_change(1s, fields))
-        path = choice.links().map(links => Path(links.map(link => Name(link))))
-        expect save(
-          edit state,
-          now,
-          it => it.change_settings(tunnel.name, router, change, now, path),
-        ) == (network.change(tunnel.name, router, change, choice.links(), now) == 200)
+      :change_settings(tunnel, new_router, setup, fields, choice) => {
+        (name, router) = (tunnel.name, new_router.map(it => Name(it.name)))
+        (change, links) = (setup.to_change(1s, fields), choice.links())
+        is_saved = save(edit state, now, it => {
+          it.change_settings(name, router, change, now, links.map(to_path))
+        })
+
+        expect is_saved == (network.change_settings(name, router, change, links, now) == 200)
       }
       :set_capacity(link, kbps) => {
         is_saved = save(edit state, now, it => {
@@ -97,7 +93,7 @@ fn play(events: [Event]) {
 }
 
 test "the stored data matches a slow model" (setup: Setup, events: List<Event>) {
-  play([Event.configure(:t, :r, setup, :left_out, none)] + events)
+  play([Event.add_tunnel(:t, :r, setup, :left_out, none)] + events)
 }
 
 test "it matches for a tunnel that starts at any size that it's allowed" (
@@ -106,7 +102,7 @@ test "it matches for a tunnel that starts at any size that it's allowed" (
   events: List<Event>,
 ) {
   sizes = allowed_sizes(setup.to_policy(1s)).filter_map(size => Small.of(size))
-  play([Event.configure(:t, :r, setup, :left_out, sizes[choice % sizes.size])] + events)
+  play([Event.add_tunnel(:t, :r, setup, :left_out, sizes[choice % sizes.size])] + events)
 }
 
 test "it matches for two tunnels that start on the same links" (
@@ -116,7 +112,7 @@ test "it matches for two tunnels that start on the same links" (
   events: List<Event>,
 ) {
   links = [Event.set_capacity(:x, x), :set_capacity(:y, y)]
-  tunnels = [Event.configure(:t, :r, setup, :x_y, none), :configure(:t2, :r, setup, :y_x, none)]
+  tunnels = [Event.add_tunnel(:t, :r, setup, :x_y, none), :add_tunnel(:t2, :r, setup, :y_x, none)]
   play(links[..] + tunnels + events)
 }
 
