@@ -6,11 +6,10 @@ import resource
 import shutil
 import time
 
-from client import Client, log_in, start
+from helpers import HOURLY, LARGEST_KBPS, Client, Server, add_key, add_longest_path, add_tunnel, log_in, longest_name
 
-NAME = "x" * 64
+NAME = longest_name()
 TUNNEL = f"/api/tunnels/{NAME}"
-LARGEST_KBPS = 10**12
 
 
 def health():
@@ -26,23 +25,14 @@ def await_health(status, seconds):
 
 
 def limit_files(server, size):
-    resource.prlimit(server.pid, resource.RLIMIT_FSIZE, (size, resource.RLIM_INFINITY))
+    resource.prlimit(server.process.pid, resource.RLIMIT_FSIZE, (size, resource.RLIM_INFINITY))
 
 
 # Each of its samples resizes it and its 16 links, and so takes as much room as a sample can.
-def add_largest_tunnel(operator):
-    links = [f"{n}-".ljust(64, "x") for n in range(16)]
-    for link in links:
-        operator.json("/api/links", {"name": link, "capacity_kbps": LARGEST_KBPS})
-    policy = {
-        "min_kbps": LARGEST_KBPS // 2,
-        "max_kbps": LARGEST_KBPS,
-        "step_kbps": 1,
-        "threshold_percent": 10,
-        "interval_seconds": 3600,
-        "overflow_samples": 1,
-    }
-    operator.json("/api/tunnels", {"name": NAME, "router": NAME, "policy": policy, "links": links})
+def add_tunnel_with_largest_saves(operator):
+    limits = {"min_kbps": LARGEST_KBPS // 2, "max_kbps": LARGEST_KBPS, "step_kbps": 1}
+    policy = {**HOURLY, **limits, "overflow_samples": 1}
+    add_tunnel(operator, NAME, policy, router=NAME, links=add_longest_path(operator, "link"))
 
 
 def post_sample(session, key):
@@ -80,13 +70,10 @@ def check_replaced_folder(session, key):
     check_reads(session)
 
 
-server = start()
-try:
+with Server() as server:
     session = log_in()
-    key = {"authorization": "Bearer " + Client(session).json(f"/api/routers/{NAME}/keys", {})["key"]}
-    add_largest_tunnel(Client(session))
+    key = add_key(Client(session), NAME)
+    add_tunnel_with_largest_saves(Client(session))
     assert health() == 200
     check_full_files(server, session, key)
     check_replaced_folder(session, key)
-finally:
-    server.kill()

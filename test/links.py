@@ -6,31 +6,20 @@ import statistics
 import time
 from concurrent.futures import ThreadPoolExecutor
 
-from client import Client, log_in, start, unpack
+from helpers import (
+    HOURLY, LARGEST_KBPS, Client, Server, add_key, add_links, add_longest_path, add_tunnel, log_in, longest_name,
+    unpack,
+)
 
 CROWD = int(os.environ.get("CROWD", 5000))
-LARGEST_KBPS = 10**12
-POLICY = {
-    "min_kbps": 1000,
-    "max_kbps": LARGEST_KBPS,
-    "step_kbps": 500,
-    "threshold_percent": 10,
-    "interval_seconds": 3600,
-    "overflow_samples": 1,
-}
-
-
-def add_links(operator, names, capacity_kbps):
-    for name in names:
-        operator.json("/api/links", {"name": name, "capacity_kbps": capacity_kbps})
-    return names
+EAGER = {**HOURLY, "max_kbps": LARGEST_KBPS, "overflow_samples": 1}
 
 
 def add_tunnels(session, names, links):
     def add_share(first):
         operator = Client(session)
         for name in names[first::16]:
-            operator.json("/api/tunnels", {"name": name, "router": "r", "policy": POLICY, "links": links})
+            add_tunnel(operator, name, EAGER, links=links)
 
     with ThreadPoolExecutor(16) as pool:
         list(pool.map(add_share, range(16)))
@@ -39,7 +28,7 @@ def add_tunnels(session, names, links):
 
 def check_old_tunnel(operator, router):
     def resizes():
-        listed = operator.oldest_first("/api/tunnels/old/resizes")
+        listed = operator.history("old", "resizes")
         return [(resize["new_kbps"], resize["wanted_kbps"], resize["limited_by"]) for resize in listed]
 
     old = operator.json("/api/tunnels/old")
@@ -47,7 +36,7 @@ def check_old_tunnel(operator, router):
     assert resizes() == [(2000, 2000, None), (5500, 5500, None)]
 
     links = add_links(operator, ["first"], 6000)
-    operator.put("/api/tunnels/old", {"router": "r", "policy": POLICY, "links": links})
+    operator.put("/api/tunnels/old", {"router": "r", "policy": EAGER, "links": links})
     assert operator.json("/api/links/first")["reserved_kbps"] == 5500
     router.json("/api/tunnels/old/samples", {"kbps": 9000})
     assert resizes()[2:] == [(6000, 9000, "first")]
@@ -70,17 +59,15 @@ def check_race(operator, told):
     assert operator.send("/links/core").read().count(b"held by this link") == 40
 
 
-# It starts at the largest size, and so fills the longest path.
-def add_largest_tunnel(operator):
-    links = add_links(operator, [f"largest-{n}-".ljust(64, "x") for n in range(16)], LARGEST_KBPS)
-    tunnel = {"name": "x" * 64, "router": "r", "policy": POLICY, "links": links, "start_kbps": LARGEST_KBPS}
-    return operator.json("/api/tunnels", tunnel)
+def add_tunnel_at_largest_size(operator):
+    links = add_longest_path(operator, "largest")
+    return add_tunnel(operator, longest_name(), EAGER, links=links, start_kbps=LARGEST_KBPS)
 
 
-def check_largest_tunnel(operator, created):
-    path = f"/api/tunnels/{created['name']}"
-    assert created["reserved_kbps"] == LARGEST_KBPS and operator.json(path) == created
-    assert operator.oldest_first(f"{path}/resizes") == []
+def check_it_fills_its_links(operator, created):
+    name = created["name"]
+    assert created["reserved_kbps"] == LARGEST_KBPS and operator.json(f"/api/tunnels/{name}") == created
+    assert operator.history(name, "resizes") == []
     assert [operator.json(f"/api/links/{link}")["free_kbps"] for link in created["links"]] == [0] * 16
 
 
@@ -89,9 +76,9 @@ def check_crowd(session, key):
     operator, router = Client(session), Client(key)
     seconds = {"alone": [], "crowded": []}
     for name in seconds:
-        links = add_links(operator, [f"{name}-{n}-".ljust(64, "x") for n in range(16)], LARGEST_KBPS)
+        links = add_longest_path(operator, name)
         add_tunnels(session, [name], links)
-    add_tunnels(session, [f"crowd-{n}-".ljust(64, "x") for n in range(CROWD)], links)
+    add_tunnels(session, [longest_name(f"crowd-{n}-") for n in range(CROWD)], links)
 
     operator = Client(session)
     events = Client(session).send(f"/api/links/{links[0]}/events")
@@ -109,26 +96,22 @@ def check_crowd(session, key):
     receipt = router.json("/api/tunnels/crowded/samples", {"kbps": LARGEST_KBPS})
     assert receipt["reserved_kbps"] == LARGEST_KBPS - CROWD * 1000
     assert all(operator.json(f"/api/links/{link}")["free_kbps"] == 0 for link in links)
-    assert sum(tunnel["links"] == links for tunnel in operator.oldest_first("/api/tunnels")) == CROWD + 1
+    assert sum(tunnel["links"] == links for tunnel in operator.all_items("/api/tunnels")) == CROWD + 1
     assert b"More tunnels" in operator.send(f"/links/{links[-1]}").read()
 
 
 # The last build without links saved this, with one tunnel that it had resized twice.
 unpack("data_before_links.tar.gz")
-server = start()
-try:
+with Server() as server:
     session = log_in()
-    key = {"authorization": "Bearer " + Client(session).json("/api/routers/r/keys", {})["key"]}
+    key = add_key(Client(session))
     check_old_tunnel(Client(session), Client(key))
 
     told = race(session, key)
     check_race(Client(session), told)
-    largest = add_largest_tunnel(Client(session))
+    largest = add_tunnel_at_largest_size(Client(session))
     server.kill()
-    server.wait()
-    server = start()
+    server.start()
     check_race(Client(session), told)
-    check_largest_tunnel(Client(session), largest)
+    check_it_fills_its_links(Client(session), largest)
     check_crowd(session, key)
-finally:
-    server.kill()

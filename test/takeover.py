@@ -3,7 +3,7 @@
 # ROUTERS sets how many routers the thief's keys are hidden among.
 import os
 
-from client import Client, log_in, start, unpack
+from helpers import Client, Server, add_key, log_in, longest_name, unpack
 
 ROUTERS = int(os.environ.get("ROUTERS", 2100))
 THIEF = {"name": "admin", "password": "the thief's password"}
@@ -28,8 +28,7 @@ def check_old_keys(boss):
         return [(it["name"], it["key_count"]) for it in boss.json("/api/routers")["items"]]
 
     def move(tunnel, router):
-        path = f"/api/tunnels/{tunnel}"
-        boss.put(path, {"router": router, "policy": boss.json(path)["policy"]})
+        boss.put(f"/api/tunnels/{tunnel}", {"router": router})
 
     assert routers() == [("r1", 2), ("r2", 0)]
 
@@ -47,10 +46,10 @@ def check_old_keys(boss):
 
 # These have the longest names, and the first has as many keys as a router may.
 def check_many_routers(boss):
-    names = [f"{n:09}".ljust(64, "x") for n in range(ROUTERS)]
+    names = [longest_name(f"{n:09}") for n in range(ROUTERS)]
     for name in names + names[:1] * 99:
-        boss.json(f"/api/routers/{name}/keys", {})
-    listed = boss.oldest_first("/api/routers")[::-1]
+        add_key(boss, name)
+    listed = boss.all_items("/api/routers")
     assert [it["name"] for it in listed] == names + ["r2"]
     assert [it["key_count"] for it in listed] == [100] + [1] * (ROUTERS - 1) + [0]
 
@@ -58,15 +57,11 @@ def check_many_routers(boss):
 # In this data, admin's password has been changed, and deputy was added at a later start. The tunnel
 # a has the router r1, with two keys, and b has r2, with none. fra2 has a key and no tunnel.
 unpack("data_before_takeover.tar.gz")
-server = start()
-try:
+with Server() as server:
     session = log_in(**THIEF)
     server.kill()
-    server.wait()
-    server = start(admin="boss")
+    server.start(admin="boss")
     check_admins(Client(session))
     boss = Client(log_in("boss"))
     check_old_keys(boss)
     check_many_routers(boss)
-finally:
-    server.kill()

@@ -1,32 +1,20 @@
 #!/usr/bin/env python3
-# Runs the built server, for what a simulation can't show: real sockets, files and time, and a long
-# history. SAMPLES sets how many samples it posts under load.
+# Posts samples to the built server, for what a simulation can't show: real sockets, files and time,
+# and a long history. SAMPLES sets how many samples it posts under load.
 import os
 import time
 from concurrent.futures import ThreadPoolExecutor
 
-from client import Client, log_in, start
+from helpers import HOURLY, LARGEST_KBPS, Client, Server, add_key, add_tunnel, log_in
 
 SAMPLES = int(os.environ.get("SAMPLES", 2000))
 ROUTERS = 16
-LARGEST_KBPS = 10**12
-
-
-def add_tunnel(operator, name, interval_seconds, overflow_samples):
-    policy = {
-        "min_kbps": 0,
-        "max_kbps": LARGEST_KBPS,
-        "step_kbps": 100,
-        "threshold_percent": 10,
-        "interval_seconds": interval_seconds,
-        "overflow_samples": overflow_samples,
-    }
-    operator.json("/api/tunnels", {"name": name, "router": "r", "policy": policy})
+WIDE = {**HOURLY, "min_kbps": 0, "max_kbps": LARGEST_KBPS, "step_kbps": 100}
 
 
 def check_live_resize(session, key):
     operator = Client(session)
-    add_tunnel(operator, "live", interval_seconds=1, overflow_samples=3)
+    add_tunnel(operator, "live", {**WIDE, "interval_seconds": 1})
     events = Client(session).send("/api/tunnels/live/events")
     Client(key).json("/api/tunnels/live/samples", {"kbps": LARGEST_KBPS - 1})
 
@@ -50,7 +38,7 @@ def post_load(key):
 
 
 def check_history(operator):
-    samples = operator.oldest_first("/api/tunnels/busy/samples")
+    samples = operator.history("busy", "samples")
     assert sorted(sample["kbps"] for sample in samples) == [n * 50 for n in range(SAMPLES)]
 
     # Work the resizes out again from the samples, in the order in which they were saved.
@@ -63,7 +51,7 @@ def check_history(operator):
             expected.append((reserved, size, sample["at"], "overflow"))
             reserved, run = size, []
 
-    resizes = operator.oldest_first("/api/tunnels/busy/resizes")
+    resizes = operator.history("busy", "resizes")
     assert expected and expected == [(r["old_kbps"], r["new_kbps"], r["at"], r["reason"]) for r in resizes]
     assert b"Older samples" in operator.send("/tunnels/busy").read()
 
@@ -71,7 +59,7 @@ def check_history(operator):
 # One router posts a sample a minute for each of 75 tunnels, with an Idempotency-Key as README.md says.
 def check_hub_router(session, key):
     def post_day(name):
-        add_tunnel(Client(session), name, interval_seconds=300, overflow_samples=3)
+        add_tunnel(Client(session), name, {**WIDE, "interval_seconds": 300})
         router = Client(key)
         for minute in [*range(1, 24 * 60 + 1), 1]:  # The last is a retry.
             retry_key = {"idempotency-key": f"{name}-{minute}"}
@@ -82,21 +70,15 @@ def check_hub_router(session, key):
         list(pool.map(post_day, names))
 
 
-server = start()
-try:
+with Server() as server:
     session = log_in()
-    key = {"authorization": "Bearer " + Client(session).json("/api/routers/r/keys", {})["key"]}
+    key = add_key(Client(session))
     check_live_resize(session, key)
 
-    add_tunnel(Client(session), "busy", interval_seconds=366 * 86400, overflow_samples=2)
+    add_tunnel(Client(session), "busy", {**WIDE, "interval_seconds": 366 * 86400, "overflow_samples": 2})
     post_load(key)
     server.kill()
-    server.wait()
-    server = start()
+    server.start()
     check_history(Client(session))
     check_hub_router(session, key)
-
-    server.terminate()
-    assert server.wait(30) == 0
-finally:
-    server.kill()
+    server.stop_cleanly()
